@@ -1,0 +1,24 @@
+// A town and its target. The only way to get a target is to play an order.
+import ./day { play, served_count }
+import ./town { Town, Visit }
+
+// Scores count the customers who were served. `idle_score` is the score if the runner stays put.
+pub type Puzzle {
+  pub readonly town: Town,
+  pub readonly solution: List<Visit>,
+  pub readonly target: Size,
+  pub readonly idle_score: Size,
+}
+  // The target can be reached, by an order that the player could enter.
+  claim @town.is_possible(@solution) and @target == served_count(play(@town, @solution))
+  // Doing nothing doesn't reach it.
+  claim @idle_score == served_count(play(@town, [])) and @idle_score < @target
+
+// Returns none if the runner couldn't follow `solution`, or if it does no good.
+pub fn Puzzle.played_from(town: Town, solution: [Visit]) -> Puzzle? {
+  if not town.allows(solution) { return none }
+  target = served_count(play(town, solution))
+  idle_score = served_count(play(town, []))
+  if target <= idle_score { return none }
+  Puzzle { town, solution, target, idle_score }
+}
