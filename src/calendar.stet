@@ -1,0 +1,112 @@
+// Invents the puzzle for each day. A day's number decides everything about it.
+import random { Rng }
+import ./day { play }
+import ./money { Amount, Request, Till }
+import ./puzzle { Puzzle }
+import ./search
+import ./town { Kiosk, Place, Town, Visit, slot_count }
+
+pub type DayNumber = Int where it >= 1
+
+// A rhythm has a mark for each slot: + for a rush of deposits, - for a rush of withdrawals, and a
+// dot for a quiet spell.
+table Keeper | title: Str | place: Place | rhythm: Str {
+  amina      | "Amina"    | :market      | ".++++++++++.......--"
+  juma       | "Juma"     | :market      | "....---------....+++"
+  zuri       | "Zuri"     | :bus_stop    | "-----........-------"
+  otieno     | "Otieno"   | :bus_stop    | "++++....+++++...++++"
+  baraka     | "Baraka"   | :farm        | "...........---------"
+  neema      | "Neema"    | :farm        | "..----...+++++++++.."
+}
+
+// `unlucky` is how many customers the target order may turn away.
+pub table Weekday | title: Str             | max_visits: Size | bag_limit: Amount | unlucky: Size {
+  monday          | "Monday, first errand" | 2                | 8                 | 0
+  tuesday         | "Tuesday, early bus"   | 3                | 8                 | 0
+  wednesday       | "Wednesday, new faces" | 4                | 8                 | 0
+  thursday        | "Thursday, small bag"  | 4                | 5                 | 0
+  friday          | "Friday, payday"       | 5                | 9                 | 0
+  saturday        | "Saturday, market day" | 6                | 8                 | 0
+  sunday          | "Sunday, hard choices" | 6                | 7                 | 3
+}
+
+// They're listed in their order along the road.
+table keepers(weekday: Weekday) -> List<Keeper> {
+  :monday    => [:amina, :baraka]
+  :tuesday   => [:amina, :zuri, :baraka]
+  :wednesday => [:juma, :otieno, :baraka]
+  :thursday  => [:amina, :zuri, :neema]
+  :friday    => [:amina, :zuri, :baraka, :neema]
+  :saturday  => [:amina, :juma, :otieno, :baraka]
+  :sunday    => [:juma, :zuri, :otieno, :neema]
+}
+
+const till_total = 16
+const rush_chance = 0.8
+const quiet_chance = 0.25
+const drafts_compared = 4
+
+pub fn weekday_of(number: DayNumber) -> Weekday { Weekday.all[(number - 1) % Weekday.all.size] }
+
+// Of several drafts, this returns the one in which the runner matters most.
+pub fn puzzle_for(number: DayNumber) -> Puzzle {
+  var rng = random.new(number)
+  var best = next_draft(weekday_of(number), edit rng)
+  for _ in 1..drafts_compared {
+    draft = next_draft(weekday_of(number), edit rng)
+    if draft.target - draft.idle_score > best.target - best.idle_score { best = draft }
+  }
+
+  best
+}
+
+// Draws towns until one has a solution that carries cash between kiosks.
+fn next_draft(weekday: Weekday, edit rng: Rng) -> Puzzle {
+  loop {
+    var kiosks = List<Kiosk>()
+    for keeper in keepers(weekday) { kiosks.push(draw_kiosk(keeper, edit rng)) }
+
+    var setting = Town { kiosks, bag_limit: weekday.bag_limit, max_visits: weekday.max_visits }
+    order = search.good_order(setting)
+    if delivers_cash(setting, order) {
+      remove_unserved(edit setting, order, weekday.unlucky, edit rng)
+      if Puzzle.played_from(setting, order) is some(draft) { return draft }
+    }
+  }
+}
+
+fn delivers_cash(setting: Town, order: [Visit]) -> Bool {
+  require setting.allows(order)
+
+  play(setting, order).any(event => event.outcome is :visited(cash_in) and cash_in > 0)
+}
+
+// Removes all but `kept` of the customers whom this order turns away, so that on most days the goal
+// is simply to serve everyone. They moved no money, so the rest of that order's day is unchanged.
+fn remove_unserved(edit setting: Town, order: [Visit], kept: Size, edit rng: Rng) {
+  require setting.allows(order)
+
+  var unserved = play(setting, order).filter(event => event.outcome is :turned_away(_))
+  rng.shuffle(edit unserved)
+  for at, event in unserved {
+    if at >= kept { setting.kiosks[event.kiosk].customers[event.slot] = none }
+  }
+}
+
+fn draw_kiosk(keeper: Keeper, edit rng: Rng) -> Kiosk {
+  var customers: [Request?; slot_count] = [none; slot_count]
+  for slot in 0..slot_count {
+    customers[slot] = draw_customer(keeper.rhythm[slot], edit rng)
+  }
+
+  till = Till.new(till_total / 2 + rng.between(-2, 2), till_total)
+  Kiosk { name: keeper.title, place: keeper.place, till, customers }
+}
+
+fn draw_customer(mark: u8, edit rng: Rng) -> Request? {
+  is_quiet = mark == '.'
+  if not rng.chance(if is_quiet { quiet_chance } else { rush_chance }) { return none }
+  amount = if is_quiet { rng.between(1, 2) } else { rng.between(2, 4) }
+  is_deposit = if is_quiet { rng.chance(0.5) } else { mark == '+' }
+  if is_deposit { :deposit(amount) } else { :withdraw(amount) }
+}
