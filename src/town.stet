@@ -60,3 +60,8 @@ pub spec fn Town.is_possible(self, order: [Visit]) -> Bool {
       order[at].slot - free_from >= max(to - from, from - to)
     })
 }
+
+// Returns the time at which a slot starts, such as 09:30.
+pub fn clock_time(slot: Slot) -> Text {
+  "{(8 + slot / 2).zero_pad(2)}:{(slot % 2 * 30).zero_pad(2)}"
+}

@@ -25,3 +25,5 @@ test "a visit too many, or to a kiosk that isn't there, is refused" {
   expect not is_allowed([(0, 1), (0, 2), (0, 3), (0, 19)])
   expect not is_allowed([(2, 9)])
 }
+
+expect clock_time(0) == "08:00" and clock_time(19) == "17:30"

@@ -1,0 +1,84 @@
+// Draws a day as a timeline. Each kiosk has three rows, which read downward like a sum: what the
+// runner exchanged, what the customer wanted, and the cash that was left.
+import extra/tui { Frame, Style }
+import ./day { Event }
+import ./money { Request, Till }
+import ./styles
+import ./town { Slot, Town, clock_time, slot_count }
+
+const label_width = 19
+const slot_width = 3
+const rows_per_kiosk = 3
+const gauge_width = 8
+
+pub const width = label_width + slot_width * slot_count + 1
+
+pub fn height(town: Town) -> Size { route_row(town) + 2 }
+
+fn column_of(slot: Slot) -> Int { label_width + slot_width * slot }
+fn visit_row(kiosk: Size) -> Size { 1 + rows_per_kiosk * kiosk }
+fn route_row(town: Town) -> Size { visit_row(town.kiosks.size) + 1 }
+
+pub fn draw(edit frame: Frame, town: Town, events: [Event]) {
+  frame.put(3, 0, "cash", styles.cash)
+  frame.put(11, 0, "credit", styles.credit)
+  for slot in 0..slot_count by 2 {
+    frame.put(column_of(slot) + 1, 0, clock_time(slot), styles.muted)
+  }
+
+  for kiosk in 0..town.kiosks.size {
+    draw_kiosk(edit frame, town, kiosk, events.filter(event => event.kiosk == kiosk))
+  }
+}
+
+// `events` are this kiosk's own.
+fn draw_kiosk(edit frame: Frame, town: Town, number: Size, events: [Event]) {
+  kiosk = town.kiosks[number]
+  row = visit_row(number)
+  frame.put(1, row + 1, "{number + 1} {kiosk.name}", styles.strong)
+  frame.append(" {kiosk.place.title}", styles.muted)
+  draw_gauge(edit frame, row + 2, kiosk.till)
+
+  for slot in 0..slot_count {
+    till = events.last_where(event => event.slot <= slot)?.till else kiosk.till
+    frame.put(column_of(slot), row + 2, cell("{till.cash}"), level_style(till))
+  }
+
+  for event in events {
+    (offset, text, style) = match event.outcome {
+      :visited(cash_in) => (0, signed(cash_in), styles.runner)
+      :served(request) => (1, request_text(request), styles.served)
+      :turned_away(request) => (1, "×{request_text(request)}", styles.turned_away)
+    }
+
+    frame.put(column_of(event.slot), row + offset, cell(text), style)
+  }
+}
+
+fn draw_gauge(edit frame: Frame, row: Int, till: Till) {
+  filled = if till.cash == 0 { 0 } else { (till.cash * gauge_width).ceil_div(till.total()) }
+  frame.put(3, row, "{till.cash} ".pad_start(3), styles.cash)
+  frame.append("█".repeat(filled), styles.cash)
+  frame.append("░".repeat(gauge_width - filled), styles.credit)
+  frame.append(" {till.credit}", styles.credit)
+}
+
+// A till that's three quarters cash or three quarters credit takes that color.
+fn level_style(till: Till) -> Style {
+  if till.cash >= 3 * till.credit { return styles.cash }
+  if till.credit >= 3 * till.cash { styles.credit } else { styles.muted }
+}
+
+fn cell(text: Str) -> Text { text.pad_start(slot_width) }
+
+fn signed(amount: Int) -> Text {
+  if amount > 0 { "+{amount}" } else { "{amount}" }
+}
+
+// The sign says what the request does to the kiosk's cash.
+fn request_text(request: Request) -> Text {
+  match request {
+    :deposit(amount) => "+{amount}"
+    :withdraw(amount) => "-{amount}"
+  }
+}

@@ -1,0 +1,11 @@
+// The game's colors. Whatever one of them means is also shown by a mark, for plain terminals.
+import extra/tui { Style }
+
+pub const plain = Style {}
+pub const strong = Style { bold: true }
+pub const muted = Style { dim: true }
+pub const cash = Style { color: :yellow }
+pub const credit = Style { color: :blue }
+pub const served = Style { color: :green }
+pub const turned_away = Style { color: :red, bold: true }
+pub const runner = Style { color: :cyan, bold: true }
