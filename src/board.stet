@@ -3,8 +3,9 @@
 import extra/tui { Frame, Style }
 import ./day { Event }
 import ./money { Request, Till }
+import ./route
 import ./styles
-import ./town { Slot, Town, clock_time, slot_count }
+import ./town { Slot, Town, Visit, clock_time, slot_count }
 
 const label_width = 19
 const slot_width = 3
@@ -28,6 +29,46 @@ pub fn draw(edit frame: Frame, town: Town, events: [Event]) {
 
   for kiosk in 0..town.kiosks.size {
     draw_kiosk(edit frame, town, kiosk, events.filter(event => event.kiosk == kiosk))
+  }
+
+  draw_bag(edit frame, town, events)
+}
+
+// Marks each visit with an @, beside anything that was exchanged there, and draws the route below.
+pub fn draw_order(edit frame: Frame, town: Town, order: [Visit], selected: Visit?) {
+  frame.put(1, route_row(town), "@ Runner", styles.runner)
+  frame.append(" {order.size} of {town.max_visits}", styles.muted)
+  for slot in 0..slot_count {
+    (mark, style) = match route.activity(town, order, slot) {
+      :waiting(_) => (cell("·"), styles.muted)
+      :walking(_) => (cell("»"), styles.runner)
+      :visiting(kiosk) => {
+        visit_style = if selected == Visit { kiosk, slot } {
+          styles.selected
+        } else {
+          styles.runner
+        }
+
+        frame.put(column_of(slot), visit_row(kiosk), "@", visit_style)
+        (cell("@{kiosk + 1}"), visit_style)
+      }
+    }
+
+    frame.put(column_of(slot), route_row(town), mark, style)
+  }
+}
+
+fn draw_bag(edit frame: Frame, town: Town, events: [Event]) {
+  row = route_row(town) + 1
+  frame.put(3, row, "bag holds {town.bag_limit}", styles.muted)
+  for slot in 0..slot_count {
+    carried = events.last_where(event => event.slot <= slot)?.bag.cash else 0
+    frame.put(
+      column_of(slot),
+      row,
+      cell("{carried}"),
+      if carried > 0 { styles.cash } else { styles.muted },
+    )
   }
 }
 

@@ -3,6 +3,7 @@ import ./samples { order_of, small_town }
 fn rows_after(visits: [(Size, Slot)]) -> List<Text> {
   var frame = Frame.new((width, height(small_town())))
   draw(edit frame, small_town(), day.play(small_town(), order_of(visits)))
+  draw_order(edit frame, small_town(), order_of(visits), none)
   frame.text().lines().map(line => "{line.trim_end()}")
 }
 
@@ -20,8 +21,15 @@ test "it shows each customer, and the cash through the day" {
 
 test "what the runner exchanged is above the customer" {
   expect rows_after([(0, 6)])[1..4] == [
-    "                                      -4",
+    "                                     @-4",
     " 1 Amina market           +4          +4",
     "    5 ████░░░░ 5     5  5  9  9  9  9  9  9  9  9  9  9  9  9  9  9  9  9  9  9",
+  ]
+}
+
+test "the runner's route and bag are at the bottom" {
+  expect rows_after([(0, 4), (1, 11)])[8..] == [
+    " @ Runner 2 of 3     ·  ·  ·  » @1  ·  ·  ·  ·  »  » @2  ·  ·  ·  ·  ·  ·  ·  ·",
+    "   bag holds 6       0  0  0  0  4  4  4  4  4  4  4  0  0  0  0  0  0  0  0  0",
   ]
 }

@@ -26,6 +26,8 @@ pub table Refusal  | message: Str {
 // Edits act on the `selected` visit. It's 0 if there are none.
 pub data Plan { order: List<Visit> = [], selected: Size = 0 }
 
+pub fn Plan.selected_visit(self) -> Visit? { @order.get(@selected) }
+
 // A visit that an edit asks for, whose slot may be too soon or outside the day.
 data Wish { kiosk: Size, slot: Int }
 

@@ -9,3 +9,4 @@ pub const credit = Style { color: :blue }
 pub const served = Style { color: :green }
 pub const turned_away = Style { color: :red, bold: true }
 pub const runner = Style { color: :cyan, bold: true }
+pub const selected = Style { ..runner, reverse: true }

@@ -4,6 +4,7 @@ import extra/tui { Run }
 import ./app { App }
 import ./board
 import ./calendar
+import ./planning
 import ./styles
 
 const screen_rows = 24
@@ -26,12 +27,7 @@ pub fn show(edit app: App) {
 
 fn game_screen(edit app: App) {
   title_bar(app)
-  town = app.game.puzzle.town
-  ui.canvas(
-    height: :fixed(board.height(town)),
-    (edit frame) => board.draw(edit frame, town, app.game.last_run),
-  )
-  ui.separator()
+  planning.show(edit app.game)
 }
 
 fn title_bar(app: App) {

@@ -3,6 +3,10 @@ import ./game { Game }
 import ./puzzle { Puzzle }
 import ./samples { order_of, small_town }
 
+const down = "\x1b[B"
+const right = "\x1b[C"
+const left = "\x1b[D"
+
 type Player { app: App, session: ui.Session }
 
 // Day 1 is replaced with the small town, whose target is 4 and whose idle score is 2.
@@ -24,6 +28,23 @@ test "it starts with the target, and the day as it would go with no runner" {
   screen = player.press("")
   expect screen.contains("Day 1: Monday") and screen.contains("Target 4")
   expect screen.contains("×+4") and screen.contains("×-4")
+}
+
+test "the keys arrange visits" {
+  var player = Player.new()
+  expect player.press("1{right}{right}").contains("Visit 1: Amina at 09:30")
+  expect player.press("2{right}{right}{left}").contains("Visit 2: Baraka at 11:30")
+  expect player.press("<").contains("Visit 1: Baraka at 09:30")
+  expect player.press(">\t").contains("Visit 1: Amina at 09:30")
+  expect player.press(down).contains("Visit 1: Baraka at 09:30")
+  expect player.press("x").contains("Runner 1 of 3")
+  expect player.press("1c").contains("Runner 0 of 3")
+}
+
+test "a refusal is explained until the next edit" {
+  var player = Player.new()
+  expect player.press("1{left}").contains("can't get there any sooner")
+  expect not player.press(right).contains("can't get there any sooner")
 }
 
 test "a small window is told what's needed, and q still quits" {

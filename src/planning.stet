@@ -1,0 +1,73 @@
+// The screen on which the player arranges visits.
+import extra/term_ui as ui
+import extra/tui { Key }
+import ./board
+import ./game { Game }
+import ./plan { Edit }
+import ./styles
+import ./town { clock_time }
+import ./widgets
+
+const edit_keys: List<(Key, Edit)> = [
+  (:char('1'), :add(0)),
+  (:char('2'), :add(1)),
+  (:char('3'), :add(2)),
+  (:char('4'), :add(3)),
+  (:left, :earlier),
+  (:right, :later),
+  (:up, :previous_kiosk),
+  (:down, :next_kiosk),
+  (:tab, :select_next),
+  (:char('<'), :swap_back),
+  (:char('>'), :swap_forward),
+  (:char('x'), :remove),
+  (:backspace, :remove),
+  (:delete, :remove),
+  (:char('c'), :clear),
+]
+
+pub fn show(edit game: Game) {
+  setting = game.puzzle.town
+  ui.canvas(height: :fixed(board.height(setting)), (edit frame) => {
+    board.draw(edit frame, setting, game.last_run)
+    board.draw_order(edit frame, setting, game.plan.order, game.plan.selected_visit())
+  })
+
+  ui.separator()
+  advice(game)
+  ui.spacer()
+  widgets.key_row([
+    ("1-{setting.kiosks.size}", "add visit"),
+    ("←→", "time"),
+    ("↑↓", "kiosk"),
+    ("Tab", "select"),
+    ("<>", "reorder"),
+    ("x", "remove"),
+    ("c", "clear"),
+  ])
+  widgets.key_row([("q", "quit")])
+
+  for (key, change) in edit_keys {
+    if ui.is_pressed(key) { game.edit_plan(change) }
+  }
+
+  if ui.is_pressed(:tab, mods: :shift) { game.edit_plan(:select_previous) }
+}
+
+fn advice(game: Game) {
+  if game.plan.selected_visit() is some(visit) {
+    name = game.puzzle.town.kiosks[visit.kiosk].name
+    ui.label(
+      " Visit {game.plan.selected + 1}: {name} at {clock_time(visit.slot)}",
+      style: styles.runner,
+    )
+  } else {
+    ui.label(" Press a kiosk's number to send the runner there.", style: styles.runner)
+  }
+
+  ui.label(
+    " + brings cash and takes credit.  - takes cash.  × is turned away.",
+    style: styles.muted,
+  )
+  if game.refusal is some(reason) { ui.label(" {reason.message}", style: styles.turned_away) }
+}
