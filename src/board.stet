@@ -20,18 +20,26 @@ fn column_of(slot: Slot) -> Int { label_width + slot_width * slot }
 fn visit_row(kiosk: Size) -> Size { 1 + rows_per_kiosk * kiosk }
 fn route_row(town: Town) -> Size { visit_row(town.kiosks.size) + 1 }
 
-pub fn draw(edit frame: Frame, town: Town, events: [Event]) {
+// With a `now`, this draws the day so far, and the gauges follow it. Otherwise it draws the whole
+// day, and the gauges show how the kiosks open.
+pub fn draw(edit frame: Frame, town: Town, events: [Event], now: Slot? = none) {
   frame.put(3, 0, "cash", styles.cash)
   frame.put(11, 0, "credit", styles.credit)
   for slot in 0..slot_count by 2 {
-    frame.put(column_of(slot) + 1, 0, clock_time(slot), styles.muted)
+    is_this_hour = now is some(current) and current / 2 == slot / 2
+    frame.put(
+      column_of(slot) + 1,
+      0,
+      clock_time(slot),
+      if is_this_hour { styles.strong } else { styles.muted },
+    )
   }
 
   for kiosk in 0..town.kiosks.size {
-    draw_kiosk(edit frame, town, kiosk, events.filter(event => event.kiosk == kiosk))
+    draw_kiosk(edit frame, town, kiosk, events.filter(event => event.kiosk == kiosk), now)
   }
 
-  draw_bag(edit frame, town, events)
+  draw_bag(edit frame, town, events, now)
 }
 
 // Marks each visit with an @, beside anything that was exchanged there, and draws the route below.
@@ -58,10 +66,14 @@ pub fn draw_order(edit frame: Frame, town: Town, order: [Visit], selected: Visit
   }
 }
 
-fn draw_bag(edit frame: Frame, town: Town, events: [Event]) {
+fn slots_reached(now: Slot?) -> Size {
+  if now is some(slot) { slot + 1 } else { slot_count }
+}
+
+fn draw_bag(edit frame: Frame, town: Town, events: [Event], now: Slot?) {
   row = route_row(town) + 1
   frame.put(3, row, "bag holds {town.bag_limit}", styles.muted)
-  for slot in 0..slot_count {
+  for slot in 0..slots_reached(now) {
     carried = events.last_where(event => event.slot <= slot)?.bag.cash else 0
     frame.put(
       column_of(slot),
@@ -73,26 +85,37 @@ fn draw_bag(edit frame: Frame, town: Town, events: [Event]) {
 }
 
 // `events` are this kiosk's own.
-fn draw_kiosk(edit frame: Frame, town: Town, number: Size, events: [Event]) {
+fn draw_kiosk(edit frame: Frame, town: Town, number: Size, events: [Event], now: Slot?) {
   kiosk = town.kiosks[number]
   row = visit_row(number)
   frame.put(1, row + 1, "{number + 1} {kiosk.name}", styles.strong)
   frame.append(" {kiosk.place.title}", styles.muted)
-  draw_gauge(edit frame, row + 2, kiosk.till)
+  draw_gauge(
+    edit frame,
+    row + 2,
+    if now is none { kiosk.till } else { events.last()?.till else kiosk.till },
+  )
 
-  for slot in 0..slot_count {
+  for slot in 0..slots_reached(now) {
     till = events.last_where(event => event.slot <= slot)?.till else kiosk.till
     frame.put(column_of(slot), row + 2, cell("{till.cash}"), level_style(till))
   }
 
+  // Those who have already come are drawn over, below.
+  for slot, customer in kiosk.customers {
+    if customer is some(request) {
+      frame.put(column_of(slot), row + 1, cell(request_text(request)), styles.muted)
+    }
+  }
+
   for event in events {
-    (offset, text, style) = match event.outcome {
-      :visited(cash_in) => (0, signed(cash_in), styles.runner)
-      :served(request) => (1, request_text(request), styles.served)
-      :turned_away(request) => (1, "×{request_text(request)}", styles.turned_away)
+    (offset, text) = match event.outcome {
+      :visited(cash_in) => (0, signed(cash_in))
+      :served(request) => (1, request_text(request))
+      :turned_away(request) => (1, "×{request_text(request)}")
     }
 
-    frame.put(column_of(event.slot), row + offset, cell(text), style)
+    frame.put(column_of(event.slot), row + offset, cell(text), styles.of_outcome(event.outcome))
   }
 }
 

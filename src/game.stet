@@ -1,6 +1,7 @@
 // The player's progress on one puzzle. This module knows nothing about the screen.
-import ./day { Event, play }
+import ./day { Event, play, served_count }
 import ./plan { Edit, Plan, Refusal }
+import ./playback { Playback }
 import ./puzzle { Puzzle }
 
 pub type Game {
@@ -10,7 +11,11 @@ pub type Game {
   pub readonly refusal: Refusal? = none,
   // The day as it was last played, which at first is with no visits.
   pub readonly last_run: List<Event>,
+  // This is none while the player is planning.
+  pub playback: Playback? = none,
 }
+  // Whatever keys are pressed, the runner could walk the player's order.
+  claim @puzzle.town.is_possible(@plan.order)
 
 pub fn Game.new(puzzle: Puzzle) -> Game { Game { puzzle, last_run: play(puzzle.town, []) } }
 
@@ -21,3 +26,14 @@ pub fn Game.edit_plan(edit self, change: Edit) {
     return
   }
 }
+
+pub fn Game.start_day(edit self) {
+  // The player's order is played just as the target's was.
+  claim @last_run == play(@puzzle.town, @plan.order)
+
+  @refusal = none
+  @last_run = play(@puzzle.town, @plan.order)
+  @playback = Playback {}
+}
+
+pub fn Game.score(self) -> Size { served_count(@last_run) }

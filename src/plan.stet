@@ -33,6 +33,9 @@ data Wish { kiosk: Size, slot: Int }
 
 // Returns the plan after an edit. Other visits move only as far as they must to make room for it.
 pub fn Plan.edited(self, town: Town, change: Edit) -> Plan {
+  require town.allows(@order)
+  claim if succeeds { town.is_possible(result.order) }
+
   var wishes = @order.map(visit => Wish { kiosk: visit.kiosk, slot: visit.slot }), at = @selected
   if wishes.is_empty() and change is not :add(_) { fail Refusal.nothing_selected }
   match change {

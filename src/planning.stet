@@ -28,6 +28,7 @@ const edit_keys: List<(Key, Edit)> = [
 
 pub fn show(edit game: Game) {
   setting = game.puzzle.town
+  widgets.status_row(setting, game.plan.order, game.last_run, none)
   ui.canvas(height: :fixed(board.height(setting)), (edit frame) => {
     board.draw(edit frame, setting, game.last_run)
     board.draw_order(edit frame, setting, game.plan.order, game.plan.selected_visit())
@@ -45,13 +46,14 @@ pub fn show(edit game: Game) {
     ("x", "remove"),
     ("c", "clear"),
   ])
-  widgets.key_row([("q", "quit")])
+  widgets.key_row([("Enter", "play the day"), ("q", "quit")])
 
   for (key, change) in edit_keys {
     if ui.is_pressed(key) { game.edit_plan(change) }
   }
 
   if ui.is_pressed(:tab, mods: :shift) { game.edit_plan(:select_previous) }
+  if ui.is_pressed(:enter) { game.start_day() }
 }
 
 fn advice(game: Game) {

@@ -6,6 +6,7 @@ import ./board
 import ./calendar
 import ./planning
 import ./styles
+import ./watching
 
 const screen_rows = 24
 
@@ -27,7 +28,10 @@ pub fn show(edit app: App) {
 
 fn game_screen(edit app: App) {
   title_bar(app)
-  planning.show(edit app.game)
+  match app.game.playback {
+    some(playback) => watching.show(edit app.game, playback)
+    none => planning.show(edit app.game)
+  }
 }
 
 fn title_bar(app: App) {

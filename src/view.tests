@@ -23,6 +23,17 @@ fn Player.press(edit self, keys: Str) -> Text {
   @session.render((edit provider) => with ui.View = edit provider { show(edit @app) }).text()
 }
 
+// Lets time pass, and returns every screen that was drawn.
+fn Player.watch(edit self, time: Duration) -> List<Text> {
+  var screens = List<Text>()
+  for _ in 0..time.ms() / 50 {
+    @session.advance(50ms)
+    screens.push(@press(""))
+  }
+
+  screens
+}
+
 test "it starts with the target, and the day as it would go with no runner" {
   var player = Player.new()
   screen = player.press("")
@@ -45,6 +56,41 @@ test "a refusal is explained until the next edit" {
   var player = Player.new()
   expect player.press("1{left}").contains("can't get there any sooner")
   expect not player.press(right).contains("can't get there any sooner")
+}
+
+test "the day plays out by itself, one customer at a time" {
+  var player = Player.new()
+  expect player.press("\r").contains("0 served  0 turned away")
+  screens = player.watch(10s)
+  expect screens.any(screen => screen.contains("Kiptoo deposits 4") and not screen.contains("×"))
+  expect screens.any(screen => screen.contains("1 served  1 turned away"))
+  expect screens[screens.size - 1].contains("2 served  2 turned away")
+  expect player.session.next_timeout() is none
+}
+
+test "the day can be paused, and stepped through in both directions" {
+  var player = Player.new()
+  paused = player.press("1\r ")
+  expect player.watch(2s).all(screen => screen == paused)
+  expect paused.contains("market ─@─ bus stop")
+  expect player.press("{right}{right}").contains("already even")
+  expect player.press("{left}{left}") == paused
+  _ = player.press(" ")
+  expect player.watch(1s).any(screen => screen.contains("already even"))
+}
+
+test "Enter skips to closing, and then goes back to the plan with the results still shown" {
+  var player = Player.new()
+  expect player.press("1{right}{right}\r\r").contains("So far: 3 served  1 turned away")
+  screen = player.press("\r")
+  expect screen.contains("Last run: 3 served  1 turned away") and screen.contains("@-4")
+}
+
+test "the plan can't be changed while the day plays out" {
+  var player = Player.new()
+  expect player.press("1\r2x2").contains("Runner 1 of 3")
+  _ = player.press("\x1b")
+  expect player.press("2").contains("Runner 2 of 3")
 }
 
 test "a small window is told what's needed, and q still quits" {

@@ -1,7 +1,10 @@
 // Pieces that several screens use.
 import extra/term_ui as ui
-import extra/tui { Run }
+import extra/tui { Frame, Run }
+import ./day { Event, served_count, turned_away_count }
+import ./route { Activity }
 import ./styles
+import ./town { Place, Slot, Town, Visit, clock_time, starting_place }
 
 // A row that lists keys, each with what it does.
 pub fn key_row(keys: [(Str, Str)]) {
@@ -12,4 +15,42 @@ pub fn key_row(keys: [(Str, Str)]) {
     ]),
     wraps: false,
   )
+}
+
+// A row with the time, the runner on the road, and the customers so far. With no `now`, the runner
+// has yet to set out.
+pub fn status_row(town: Town, order: [Visit], events: [Event], now: Slot?) {
+  ui.canvas(height: :fixed(1), (edit frame) => {
+    if now is some(slot) {
+      frame.put(1, 0, "{clock_time(slot)}  ", styles.strong)
+      append_road(edit frame, town, route.activity(town, order, slot))
+    } else {
+      frame.put(1, 0, "Plan   ", styles.strong)
+      append_road(edit frame, town, :waiting(starting_place))
+    }
+
+    frame.append(if now is none { "   Last run: " } else { "     So far: " }, styles.muted)
+    frame.append("{served_count(events)} served", styles.served)
+    lost = turned_away_count(events)
+    frame.append("  {lost} turned away", if lost > 0 { styles.turned_away } else { styles.muted })
+  })
+}
+
+fn append_road(edit frame: Frame, town: Town, activity: Activity) {
+  for stretch, place in Place.all {
+    is_here = match activity {
+      :waiting(at) => at == place
+      :visiting(kiosk) => town.kiosks[kiosk].place == place
+      :walking(_) => false
+    }
+
+    append_spot(edit frame, is_here, "@{place.title}", " {place.title}")
+    if stretch + 1 < Place.all.size {
+      append_spot(edit frame, activity == :walking(stretch), " ─@─", " ───")
+    }
+  }
+}
+
+fn append_spot(edit frame: Frame, has_runner: Bool, occupied: Str, empty: Str) {
+  if has_runner { frame.append(occupied, styles.runner) } else { frame.append(empty, styles.muted) }
 }
