@@ -1,5 +1,6 @@
 // Draws a day as a timeline. Each kiosk has three rows, which read downward like a sum: what the
-// runner exchanged, what the customer wanted, and the cash that was left.
+// runner exchanged, what the customer wanted, and the cash that was left, or a × if the
+// customer was turned away.
 import extra/tui { Frame, Style }
 import ./day { Event }
 import ./money { Request, Till }
@@ -42,8 +43,14 @@ pub fn draw(edit frame: Frame, town: Town, events: [Event], now: Slot? = none) {
   draw_bag(edit frame, town, events, now)
 }
 
-// Marks each visit with an @, beside anything that was exchanged there, and draws the route below.
-pub fn draw_order(edit frame: Frame, town: Town, order: [Visit], selected: Visit?) {
+// Marks each visit on its kiosk's row, and draws the route below.
+pub fn draw_order(
+  edit frame: Frame,
+  town: Town,
+  order: [Visit],
+  events: [Event],
+  selected: Visit?,
+) {
   frame.put(1, route_row(town), "@ Runner", styles.runner)
   frame.append(" {order.size} of {town.max_visits}", styles.muted)
   for slot in 0..slot_count {
@@ -57,13 +64,24 @@ pub fn draw_order(edit frame: Frame, town: Town, order: [Visit], selected: Visit
           styles.runner
         }
 
-        frame.put(column_of(slot), visit_row(kiosk), "@", visit_style)
+        frame.put(column_of(slot), visit_row(kiosk), visit_mark(events, kiosk, slot), visit_style)
         (cell("@{kiosk + 1}"), visit_style)
       }
     }
 
     frame.put(column_of(slot), route_row(town), mark, style)
   }
+}
+
+// An @, with what was exchanged if this visit is among the events.
+fn visit_mark(events: [Event], kiosk: Size, slot: Slot) -> Text {
+  for event in events {
+    if event.kiosk == kiosk and event.slot == slot and event.outcome is :visited(cash_in) {
+      return cell("@{signed(cash_in)}")
+    }
+  }
+
+  cell("@")
 }
 
 fn slots_reached(now: Slot?) -> Size {
@@ -109,13 +127,16 @@ fn draw_kiosk(edit frame: Frame, town: Town, number: Size, events: [Event], now:
   }
 
   for event in events {
-    (offset, text) = match event.outcome {
-      :visited(cash_in) => (0, signed(cash_in))
-      :served(request) => (1, request_text(request))
-      :turned_away(request) => (1, "×{request_text(request)}")
+    column = column_of(event.slot)
+    style = styles.of_outcome(event.outcome)
+    match event.outcome {
+      :visited(cash_in) => frame.put(column, row, cell(signed(cash_in)), style)
+      :served(request) => frame.put(column, row + 1, cell(request_text(request)), style)
+      :turned_away(request) => {
+        frame.put(column, row + 1, cell(request_text(request)), style)
+        frame.put(column, row + 2, cell("×"), style)
+      }
     }
-
-    frame.put(column_of(event.slot), row + offset, cell(text), styles.of_outcome(event.outcome))
   }
 }
 

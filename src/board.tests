@@ -2,8 +2,9 @@ import ./samples { order_of, small_town }
 
 fn rows_after(visits: [(Size, Slot)]) -> List<Text> {
   var frame = Frame.new((width, height(small_town())))
-  draw(edit frame, small_town(), day.play(small_town(), order_of(visits)))
-  draw_order(edit frame, small_town(), order_of(visits), none)
+  events = day.play(small_town(), order_of(visits))
+  draw(edit frame, small_town(), events)
+  draw_order(edit frame, small_town(), order_of(visits), events, none)
   frame.text().lines().map(line => "{line.trim_end()}")
 }
 
@@ -11,11 +12,11 @@ test "it shows each customer, and the cash through the day" {
   expect rows_after([])[..7] == [
     "   cash    credit   08:00 09:00 10:00 11:00 12:00 13:00 14:00 15:00 16:00 17:00",
     "",
-    " 1 Amina market           +4         ×+4",
-    "    5 ████░░░░ 5     5  5  9  9  9  9  9  9  9  9  9  9  9  9  9  9  9  9  9  9",
+    " 1 Amina market           +4          +4",
+    "    5 ████░░░░ 5     5  5  9  9  9  9  ×  9  9  9  9  9  9  9  9  9  9  9  9  9",
     "",
-    " 2 Baraka farm                                    -4   ×-4",
-    "    5 ████░░░░ 5     5  5  5  5  5  5  5  5  5  5  1  1  1  1  1  1  1  1  1  1",
+    " 2 Baraka farm                                    -4    -4",
+    "    5 ████░░░░ 5     5  5  5  5  5  5  5  5  5  5  1  1  ×  1  1  1  1  1  1  1",
   ]
 }
 

@@ -31,7 +31,13 @@ pub fn show(edit game: Game) {
   widgets.status_row(setting, game.plan.order, game.last_run, none)
   ui.canvas(height: :fixed(board.height(setting)), (edit frame) => {
     board.draw(edit frame, setting, game.last_run)
-    board.draw_order(edit frame, setting, game.plan.order, game.plan.selected_visit())
+    board.draw_order(
+      edit frame,
+      setting,
+      game.plan.order,
+      game.last_run,
+      game.plan.selected_visit(),
+    )
   })
 
   ui.separator()
@@ -68,7 +74,7 @@ fn advice(game: Game) {
   }
 
   ui.label(
-    " + brings cash and takes credit.  - takes cash.  × is turned away.",
+    " + deposits cash, and needs credit.   - withdraws cash.   × was turned away.",
     style: styles.muted,
   )
   if game.refusal is some(reason) { ui.label(" {reason.message}", style: styles.turned_away) }

@@ -38,7 +38,7 @@ test "it starts with the target, and the day as it would go with no runner" {
   var player = Player.new()
   screen = player.press("")
   expect screen.contains("Day 1: Monday") and screen.contains("Target 4")
-  expect screen.contains("×+4") and screen.contains("×-4")
+  expect screen.contains("9  ×  9") and screen.contains("1  ×  1")
 }
 
 test "the keys arrange visits" {

@@ -15,7 +15,7 @@ pub fn show(edit game: Game, playback: Playback) {
   widgets.status_row(setting, game.plan.order, events, playback.now)
   ui.canvas(height: :fixed(board.height(setting)), (edit frame) => {
     board.draw(edit frame, setting, events, playback.now)
-    board.draw_order(edit frame, setting, game.plan.order, none)
+    board.draw_order(edit frame, setting, game.plan.order, events, none)
   })
 
   ui.separator()
