@@ -12,7 +12,9 @@ pub type Game {
   // The day as it was last played, which at first is with no visits.
   pub readonly last_run: List<Event>,
   // This is none while the player is planning.
-  pub playback: Playback? = none,
+  pub readonly playback: Playback? = none,
+  // The best score of a day whose end the player has seen.
+  pub readonly best: Size? = none,
 }
   // Whatever keys are pressed, the runner could walk the player's order.
   claim @puzzle.town.is_possible(@plan.order)
@@ -34,6 +36,14 @@ pub fn Game.start_day(edit self) {
   @refusal = none
   @last_run = play(@puzzle.town, @plan.order)
   @playback = Playback {}
+}
+
+// Moves the playback, or leaves it. The score isn't recorded until it's on the screen, which it
+// also is once the player has gone back to planning.
+pub fn Game.set_playback(edit self, next: Playback?) {
+  @playback = next
+  if next is some(playback) and not playback.is_over(@last_run) { return }
+  @best = max(@best else 0, @score())
 }
 
 pub fn Game.score(self) -> Size { served_count(@last_run) }

@@ -52,7 +52,7 @@ pub fn show(edit game: Game) {
     ("x", "remove"),
     ("c", "clear"),
   ])
-  widgets.key_row([("Enter", "play the day"), ("q", "quit")])
+  widgets.key_row([("Enter", "play the day"), ("n/p", "next or previous day"), ("q", "quit")])
 
   for (key, change) in edit_keys {
     if ui.is_pressed(key) { game.edit_plan(change) }

@@ -22,3 +22,17 @@ pub fn Puzzle.played_from(town: Town, solution: [Visit]) -> Puzzle? {
   if target <= idle_score { return none }
   Puzzle { town, solution, target, idle_score }
 }
+
+pub const max_stars = 3
+
+// One star is for doing any good, and two for getting two thirds of the way to the target.
+pub fn Puzzle.stars(self, score: Size) -> Size {
+  claim result <= max_stars
+  claim (result == max_stars) == (score >= @target)
+  claim (result == 0) == (score <= @idle_score)
+
+  gain = score - @idle_score
+  if score >= @target { return max_stars }
+  if 3 * gain >= 2 * (@target - @idle_score) { return 2 }
+  if gain > 0 { 1 } else { 0 }
+}

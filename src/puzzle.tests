@@ -1,3 +1,4 @@
+import ./calendar
 import ./samples { order_of, small_town }
 
 fn target_from(visits: [(Size, town.Slot)]) -> Size? {
@@ -15,4 +16,10 @@ test "an order that does no good makes no puzzle" {
 
 test "an order that's too quick for the road makes no puzzle" {
   expect target_from([(0, 4), (1, 5)]) is none
+}
+
+test "stars are for the gain over doing nothing" {
+  monday = calendar.puzzle_for(1)
+  expect monday.idle_score == 7 and monday.target == 12
+  expect List.filled_by(8, more => monday.stars(6 + more)) == [0, 0, 1, 1, 1, 2, 3, 3]
 }

@@ -1,6 +1,7 @@
-// Tells each event in a line of words.
-import ./day { Event }
+// Tells each event, and how the day went, in a line of words.
+import ./day { Event, served_count, turned_away_count }
 import ./money { Request }
+import ./puzzle { Puzzle }
 import ./town { Town, clock_time }
 
 const customer_names: List<Text> = [
@@ -42,4 +43,18 @@ fn errand(cash_in: Int, event: Event) -> Text {
 
   if surplus > 0 { return "has no room for more cash" }
   if surplus < 0 { "has no cash to deliver" } else { "finds the till already even" }
+}
+
+pub fn verdict(puzzle: Puzzle, events: [Event]) -> Text {
+  score = served_count(events)
+  if score > puzzle.target {
+    return "You served {score}, and beat the target of {puzzle.target}!"
+  }
+
+  if turned_away_count(events) == 0 {
+    return "You served all {score} customers. Nobody was turned away!"
+  }
+
+  if score == puzzle.target { return "You served {score}, and met the target!" }
+  "You served {score}, which is {puzzle.target - score} short. With no runner, it would be {puzzle.idle_score}."
 }

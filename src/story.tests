@@ -29,3 +29,18 @@ test "it says what the runner did, and what stood in the way of more" {
   ]
   expect errands([(1, 11)], 6) == ["has no cash to deliver."]
 }
+
+// The target comes from `solution`.
+fn verdict_on(visits: [(Size, Slot)], solution: [(Size, Slot)]) -> Text {
+  made = Puzzle.played_from(small_town(), order_of(solution)) else panic("no puzzle")
+  verdict(made, day.play(small_town(), order_of(visits)))
+}
+
+test "the verdict sets the score beside the target" {
+  half = [(Size(0), Slot(4))]
+  whole = [(Size(0), Slot(4)), (1, 11)]
+  expect verdict_on(half, whole) == "You served 3, which is 1 short. With no runner, it would be 2."
+  expect verdict_on(half, half) == "You served 3, and met the target!"
+  expect verdict_on(whole, half) == "You served 4, and beat the target of 3!"
+  expect verdict_on(whole, whole) == "You served all 4 customers. Nobody was turned away!"
+}

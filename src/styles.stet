@@ -9,6 +9,7 @@ pub const credit = Style { color: :blue }
 pub const served = Style { color: :green }
 pub const turned_away = Style { color: :red, bold: true }
 pub const runner = Style { color: :cyan, bold: true }
+pub const award = Style { color: :yellow, bold: true }
 pub const selected = Style { ..runner, reverse: true }
 
 pub table of_outcome(outcome: Outcome) -> Style {

@@ -7,6 +7,7 @@ import ./calendar
 import ./planning
 import ./styles
 import ./watching
+import ./widgets
 
 const screen_rows = 24
 
@@ -32,6 +33,9 @@ fn game_screen(edit app: App) {
     some(playback) => watching.show(edit app.game, playback)
     none => planning.show(edit app.game)
   }
+
+  if ui.is_pressed(:char('n')) { app.next_day() }
+  if ui.is_pressed(:char('p')) { app.previous_day() }
 }
 
 fn title_bar(app: App) {
@@ -44,6 +48,13 @@ fn title_bar(app: App) {
       wraps: false,
       width: :fill,
     )
+    if app.game.best is some(best) {
+      ui.label(
+        " {widgets.stars_text(app.game.puzzle.stars(best))} Best {best} ",
+        style: styles.award,
+      )
+    }
+
     ui.label(" Target {app.game.puzzle.target} ", style: styles.strong)
   })
 }

@@ -93,6 +93,30 @@ test "the plan can't be changed while the day plays out" {
   expect player.press("2").contains("Runner 2 of 3")
 }
 
+test "the best score appears only at closing, and a worse one doesn't replace it" {
+  var player = Player.new()
+  expect not player.press("1{right}{right}\r").contains("Best")
+  expect player.press("\r").contains("★☆☆ Best 3")
+  screen = player.press("\rc\r\r")
+  expect screen.contains("★☆☆ Best 3") and screen.contains("☆☆☆ You served 2")
+}
+
+test "each day keeps its plan and its best score" {
+  var player = Player.new()
+  first = player.press("1{right}{right}\r\r\r")
+  second = player.press("n")
+  expect second.contains("Day 2: Tuesday") and not second.contains("Best")
+  expect player.press("p") == first
+  expect player.press("p") == first
+  expect player.press("n") == second
+}
+
+test "there's no day after the last that can be numbered" {
+  var player = Player { app: App.new(Int.max_value()), session: ui.Session.new((80, 24)) }
+  _ = player.press("n")
+  expect player.app.number == Int.max_value()
+}
+
 test "a small window is told what's needed, and q still quits" {
   var player = Player.new(each((79, 24), (80, 23)))
   expect player.press("").contains("needs 80 columns and 24 rows")

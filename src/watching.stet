@@ -25,7 +25,12 @@ pub fn show(edit game: Game, playback: Playback) {
 
   if is_over {
     verdict(game)
-    widgets.key_row([("Enter", "change the plan"), ("←→", "review"), ("q", "quit")])
+    widgets.key_row([
+      ("Enter", "change the plan"),
+      ("←→", "review"),
+      ("n", "next day"),
+      ("q", "quit"),
+    ])
   } else {
     widgets.key_row([
       ("Space", if playback.is_paused { "resume" } else { "pause" }),
@@ -36,7 +41,8 @@ pub fn show(edit game: Game, playback: Playback) {
     ])
   }
 
-  game.playback = after_input(playback, game.last_run)
+  next = after_input(playback, game.last_run)
+  if next != playback { game.set_playback(next) }
 }
 
 // Returns none if the player goes back to planning.
@@ -73,8 +79,7 @@ fn story_line(game: Game, event: Event) {
 }
 
 fn verdict(game: Game) {
-  ui.label(
-    " You served {game.score()}, and the target is {game.puzzle.target}.",
-    style: styles.strong,
-  )
+  stars = widgets.stars_text(game.puzzle.stars(game.score()))
+  remark = story.verdict(game.puzzle, game.last_run)
+  ui.label(" {stars} {remark}", style: styles.award)
 }

@@ -2,6 +2,7 @@
 import extra/term_ui as ui
 import extra/tui { Frame, Run }
 import ./day { Event, served_count, turned_away_count }
+import ./puzzle { max_stars }
 import ./route { Activity }
 import ./styles
 import ./town { Place, Slot, Town, Visit, clock_time, starting_place }
@@ -16,6 +17,8 @@ pub fn key_row(keys: [(Str, Str)]) {
     wraps: false,
   )
 }
+
+pub fn stars_text(stars: Size) -> Text { "★".repeat(stars) + "☆".repeat(max_stars - stars) }
 
 // A row with the time, the runner on the road, and the customers so far. With no `now`, the runner
 // has yet to set out.
