@@ -5,6 +5,7 @@ import ./game { Game }
 pub type App {
   pub readonly number: DayNumber,
   pub game: Game,
+  pub is_reading_help: Bool = true,
   other_days: Map<DayNumber, Game> = Map(),
 }
 

@@ -73,6 +73,12 @@ pub fn draw_order(
   }
 }
 
+pub fn draw_hints(edit frame: Frame, hints: [Visit]) {
+  for Visit { kiosk, slot } in hints {
+    frame.put(column_of(slot), visit_row(kiosk), cell("?"), styles.hint)
+  }
+}
+
 // An @, with what was exchanged if this visit is among the events.
 fn visit_mark(events: [Event], kiosk: Size, slot: Slot) -> Text {
   for event in events {

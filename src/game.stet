@@ -3,6 +3,7 @@ import ./day { Event, play, served_count }
 import ./plan { Edit, Plan, Refusal }
 import ./playback { Playback }
 import ./puzzle { Puzzle }
+import ./town { Visit }
 
 pub type Game {
   pub readonly puzzle: Puzzle,
@@ -15,6 +16,7 @@ pub type Game {
   pub readonly playback: Playback? = none,
   // The best score of a day whose end the player has seen.
   pub readonly best: Size? = none,
+  hints_asked: Size = 0,
 }
   // Whatever keys are pressed, the runner could walk the player's order.
   claim @puzzle.town.is_possible(@plan.order)
@@ -47,3 +49,11 @@ pub fn Game.set_playback(edit self, next: Playback?) {
 }
 
 pub fn Game.score(self) -> Size { served_count(@last_run) }
+
+// Each hint gives away one more visit of the order that set the target.
+pub fn Game.hints(self) -> [Visit] { @puzzle.solution[..@hints_asked] }
+
+pub fn Game.ask_for_hint(edit self) {
+  @refusal = none
+  if @hints_asked < @puzzle.solution.size { @hints_asked += 1 }
+}

@@ -5,7 +5,7 @@ import ./board
 import ./game { Game }
 import ./plan { Edit }
 import ./styles
-import ./town { clock_time }
+import ./town { Visit, clock_time }
 import ./widgets
 
 const edit_keys: List<(Key, Edit)> = [
@@ -31,6 +31,7 @@ pub fn show(edit game: Game) {
   widgets.status_row(setting, game.plan.order, game.last_run, none)
   ui.canvas(height: :fixed(board.height(setting)), (edit frame) => {
     board.draw(edit frame, setting, game.last_run)
+    board.draw_hints(edit frame, game.hints())
     board.draw_order(
       edit frame,
       setting,
@@ -52,7 +53,13 @@ pub fn show(edit game: Game) {
     ("x", "remove"),
     ("c", "clear"),
   ])
-  widgets.key_row([("Enter", "play the day"), ("n/p", "next or previous day"), ("q", "quit")])
+  widgets.key_row([
+    ("Enter", "play the day"),
+    ("h", "hint"),
+    ("n/p", "next or previous day"),
+    ("?", "help"),
+    ("q", "quit"),
+  ])
 
   for (key, change) in edit_keys {
     if ui.is_pressed(key) { game.edit_plan(change) }
@@ -60,15 +67,12 @@ pub fn show(edit game: Game) {
 
   if ui.is_pressed(:tab, mods: :shift) { game.edit_plan(:select_previous) }
   if ui.is_pressed(:enter) { game.start_day() }
+  if ui.is_pressed(:char('h')) { game.ask_for_hint() }
 }
 
 fn advice(game: Game) {
   if game.plan.selected_visit() is some(visit) {
-    name = game.puzzle.town.kiosks[visit.kiosk].name
-    ui.label(
-      " Visit {game.plan.selected + 1}: {name} at {clock_time(visit.slot)}",
-      style: styles.runner,
-    )
+    ui.label(" Visit {game.plan.selected + 1}: {visit_text(game, visit)}", style: styles.runner)
   } else {
     ui.label(" Press a kiosk's number to send the runner there.", style: styles.runner)
   }
@@ -77,5 +81,17 @@ fn advice(game: Game) {
     " + deposits cash, and needs credit.   - withdraws cash.   × was turned away.",
     style: styles.muted,
   )
-  if game.refusal is some(reason) { ui.label(" {reason.message}", style: styles.turned_away) }
+  if game.refusal is some(reason) {
+    ui.label(" {reason.message}", style: styles.turned_away)
+  } else if game.hints().last() is some(hint) {
+    count = "{game.hints().size} of {game.puzzle.solution.size}"
+    ui.label(
+      " Hint {count}: the target's order visits {visit_text(game, hint)}.",
+      style: styles.hint,
+    )
+  }
+}
+
+fn visit_text(game: Game, visit: Visit) -> Text {
+  "{game.puzzle.town.kiosks[visit.kiosk].name} at {clock_time(visit.slot)}"
 }

@@ -1,15 +1,17 @@
 // What the screen shows, and what each key does.
 import extra/term_ui as ui
-import extra/tui { Run }
+import extra/tui { Key, Run }
 import ./app { App }
 import ./board
 import ./calendar
+import ./help
 import ./planning
 import ./styles
 import ./watching
 import ./widgets
 
 const screen_rows = 24
+const closing_keys: List<Key> = [:enter, :escape, :char(' '), :char('?')]
 
 // This runs again after every key or timer, so the state changes only inside a handler.
 pub fn show(edit app: App) {
@@ -29,6 +31,15 @@ pub fn show(edit app: App) {
 
 fn game_screen(edit app: App) {
   title_bar(app)
+  if app.is_reading_help {
+    help.show()
+    for key in closing_keys {
+      if ui.is_pressed(key) { app.is_reading_help = false }
+    }
+
+    return
+  }
+
   match app.game.playback {
     some(playback) => watching.show(edit app.game, playback)
     none => planning.show(edit app.game)
@@ -36,6 +47,7 @@ fn game_screen(edit app: App) {
 
   if ui.is_pressed(:char('n')) { app.next_day() }
   if ui.is_pressed(:char('p')) { app.previous_day() }
+  if ui.is_pressed(:char('?')) { app.is_reading_help = true }
 }
 
 fn title_bar(app: App) {

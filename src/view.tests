@@ -12,8 +12,15 @@ type Player { app: App, session: ui.Session }
 // Day 1 is replaced with the small town, whose target is 4 and whose idle score is 2.
 fn Player.new(size: (Int, Int) = (80, 24)) -> Player {
   small = Puzzle.played_from(small_town(), order_of([(0, 4), (1, 11)])) else panic("no puzzle")
-  var app = App.new(1)
-  app.game = Game.new(small)
+  var player = Player.on_day(1, size)
+  player.app.game = Game.new(small)
+  player
+}
+
+// This player has already read the help.
+fn Player.on_day(number: calendar.DayNumber, size: (Int, Int) = (80, 24)) -> Player {
+  var app = App.new(number)
+  app.is_reading_help = false
   Player { app, session: ui.Session.new(size) }
 }
 
@@ -112,9 +119,56 @@ test "each day keeps its plan and its best score" {
 }
 
 test "there's no day after the last that can be numbered" {
-  var player = Player { app: App.new(Int.max_value()), session: ui.Session.new((80, 24)) }
+  var player = Player.on_day(Int.max_value())
   _ = player.press("n")
   expect player.app.number == Int.max_value()
+}
+
+test "the help fits the screen, and holds the day still" {
+  var player = Player.new()
+  before = player.press("1\r")
+  page = player.press("?")
+  expect page.contains("A kiosk holds cash") and page.contains("as often as you like.")
+  expect not page.contains("…")
+  _ = player.watch(2s)
+  expect player.press(each("\r", "?", " ")) == before
+}
+
+test "hints give away the target's order, a visit at a time" {
+  var player = Player.new()
+  expect player.press("h").contains("Hint 1 of 2: the target's order visits Amina at 10:00.")
+  screen = player.press("hh")
+  expect screen.contains("Hint 2 of 2: the target's order visits Baraka at 13:30.")
+  expect screen.lines()[3].trim() == "?" and screen.lines()[6].trim() == "?"
+}
+
+test "typing in the hints earns three stars on every day of the week" {
+  var player = Player.on_day(each(1..=7))
+  _ = player.press("hhhhhh")
+  for hint in copy player.app.game.hints() {
+    _ = player.press("{hint.kiosk + 1}")
+    soonest = player.app.game.plan.selected_visit() else panic("it wasn't added")
+    expect not player.press(right.repeat(hint.slot - soonest.slot)).contains("…")
+  }
+
+  screen = player.press("\r\r")
+  expect screen.contains("★★★ Best {player.app.game.puzzle.target}") and not screen.contains("…")
+}
+
+test "no keys make an order that can't be walked, or a screen that doesn't fit" (
+  choices: List<u8>,
+) {
+  var player = Player.new()
+  _ = player.press("")
+  for choice in choices {
+    // Inventing the later days would take most of this test's time.
+    if player.app.number > 2 { _ = player.press("p") }
+    events = player.session.active_events()
+    player.session.send_event(events[choice % events.size])
+    player.session.advance(300ms)
+    expect not player.press("").contains("…")
+    expect player.app.game.puzzle.town.allows(player.app.game.plan.order)
+  }
 }
 
 test "a small window is told what's needed, and q still quits" {

@@ -26,7 +26,17 @@ fn main() {
   :started(child) = exec.start(program, options) else panic("it didn't start")
   terminal = Exec.stream(child, :input) else panic("it has no terminal")
   var screen = tui.Pane.new(80, 24, 0)
-  wait_for(terminal, edit screen, "Day 1")
+  wait_for(terminal, edit screen, "A kiosk holds cash")
+
+  // Solve the first day, and watch it play out in real time.
+  right = "\x1b[C"
+  terminal.add("\r1{right.repeat(3)}2{right.repeat(7)}\r".bytes)
+  wait_for(terminal, edit screen, "The runner collects 8")
+  wait_for(terminal, edit screen, "★★★ You served all 12 customers")
+
+  // Sunday is the largest puzzle.
+  terminal.add("nnnnnn".bytes)
+  wait_for(terminal, edit screen, "Day 7: Sunday")
   terminal.add("q".bytes)
 
   // Read to the end, since it can't end while the terminal's buffer is full.
