@@ -24,13 +24,11 @@ pub fn play(town: Town, order: [Visit]) -> List<Event> {
   var tills = town.kiosks.map(kiosk => kiosk.till), bag = Bag.empty(town.bag_limit)
   var events = List<Event>()
   for slot in 0..slot_count {
-    invariant has_answered(town, events, slot, 0)
     invariant keeps_totals(town, tills) and bag.limit == town.bag_limit
     invariant every event in events { is_sound(town, event) }
 
     for kiosk in 0..town.kiosks.size {
       invariant has_answered(town, events, slot, kiosk)
-      invariant keeps_totals(town, tills) and bag.limit == town.bag_limit
       invariant every event in events { is_sound(town, event) }
 
       if order.has(Visit { kiosk, slot }) {
