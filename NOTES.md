@@ -15,3 +15,19 @@
 6. Every customer is shown once, served or turned away, and nobody is turned away whom the kiosk
    could have served.
 7. The runner is never at a kiosk sooner than the road allows.
+
+## Other rules
+- A day runs from 08:00 to 18:00. The runner starts at the bus stop with an empty bag, and may end
+  anywhere with cash still in it.
+- A visit takes half an hour, and comes just before that half hour's customer. The bus stop is half
+  an hour from the market and from the farm, and kiosks in one place are no walk apart.
+- A customer is served in full or turned away, and doesn't come back.
+- Each puzzle limits the number of visits. Its target's order may use fewer.
+- From Monday to Saturday, the target is to serve everyone. On Sunday it may leave out up to three.
+- One star is for any gain over doing nothing, and two for two thirds of the target's gain. Hints
+  cost no stars.
+- An edit moves other visits as far as it must to make room. If that would push one out of the day,
+  the edit is refused with a reason.
+- While you plan, the timeline shows the day as it was last played, at first with no visits.
+- A day's number always gives the same puzzle. Every day is open from the start.
+- Each day keeps its plan, hints and best score until you quit. Nothing is saved.
