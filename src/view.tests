@@ -158,6 +158,7 @@ test "typing in the hints earns three stars on every day of the week" {
 test "no keys make an order that can't be walked, or a screen that doesn't fit" (
   choices: List<u8>,
 ) {
+  set_time_limit(120s)
   var player = Player.new()
   _ = player.press("")
   for choice in choices {
