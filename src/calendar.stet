@@ -49,7 +49,8 @@ const drafts_compared = 4
 pub fn weekday_of(number: DayNumber) -> Weekday { Weekday.all[(number - 1) % Weekday.all.size] }
 
 // Of several drafts, this returns the one in which the runner matters most.
-pub fn puzzle_for(number: DayNumber) -> Puzzle {
+// It may use no port, so no clock, file or real randomness can change the puzzle.
+pub fn puzzle_for(number: DayNumber) -> Puzzle uses nothing {
   var rng = random.new(number)
   var best = next_draft(weekday_of(number), edit rng)
   for _ in 1..drafts_compared {

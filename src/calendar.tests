@@ -1,3 +1,5 @@
+import codec
+import sha256
 import ./day { served_count, turned_away_count }
 
 test "every rhythm covers the day, and no two are alike" {
@@ -26,4 +28,70 @@ test "each day of the week has a target that's well above doing nothing" {
 
 test "the last day that can be numbered has a puzzle" {
   expect puzzle_for(Int.max_value()).target > 0
+}
+
+// All that makes a puzzle what it is. It's spelled out here, so that renaming a field changes
+// nothing.
+fn description(made: Puzzle) -> Text {
+  setting = made.town
+  var text = "bag {setting.bag_limit}, visits {setting.max_visits}\n"
+  for kiosk in setting.kiosks {
+    customers = kiosk.customers.map(customer => match customer {
+      some(:deposit(amount)) => "+{amount}"
+      some(:withdraw(amount)) => "-{amount}"
+      none => "."
+    })
+
+    text.add("{kiosk.name}, {kiosk.place.title}, {kiosk.till.cash}/{kiosk.till.credit}: ")
+    text.add("{customers.join(" ")}\n")
+  }
+
+  visits = made.solution.map(visit => "{visit.kiosk}@{visit.slot}")
+  text + "{made.idle_score} to {made.target} by {visits.join(" ")}"
+}
+
+fn fingerprint(first: DayNumber, last: DayNumber) -> Text {
+  var hash = sha256.Sha256.new()
+  for number in first..=last { hash.add("{description(puzzle_for(number))}\n") }
+  codec.hex(hash.digest()[..6])
+}
+
+// Players know puzzles by their numbers. If the next two tests fail, a change to the tables, the
+// search or the rules has given a day a new puzzle, so mend the change and not the expected text.
+test "the first Monday and the first Sunday are as they've always been" {
+  expect description(puzzle_for(1)).lines() == [
+    "bag 8, visits 2",
+    "Amina, market, 10/6: . +4 . +2 +4 +4 . . . . . . . . . . . . . .",
+    "Baraka, farm, 6/10: . . . . +1 . . . +1 -1 . -3 -4 . -4 -2 . . . -2",
+    "7 to 12 by 0@4 1@14",
+  ]
+  expect description(puzzle_for(7)).lines() == [
+    "bag 7, visits 6",
+    "Juma, market, 9/7: -2 -1 . . -4 -2 . . . . -4 . . . . . . +3 +4 +4",
+    "Zuri, bus stop, 8/8: -3 -2 -3 -3 -4 . . . . -1 . . . -3 -2 -2 -2 -3 . .",
+    "Otieno, bus stop, 7/9: +4 +4 +4 +3 . . -1 . +3 +4 +2 +2 +2 . . . . +4 . .",
+    "Neema, farm, 9/7: . . -4 -2 -4 -2 . . . . +3 +4 +3 +3 . +2 . . . .",
+    "22 to 36 by 2@2 1@3 2@4 1@5 2@10 1@15",
+  ]
+}
+
+const pinned_weeks: List<(DayNumber, Text)> = [
+  (1, "9462c0874ca4"),
+  (8, "464651a8132f"),
+  (15, "1e00f060af8a"),
+  (22, "fac2a711c7f7"),
+  (29, "e128bb0a4783"),
+  (36, "b71293d355c9"),
+  (43, "6d1ce1dfe646"),
+  (50, "e8e73b4bd933"),
+  (365, "2938721dd621"),
+  (1_000_000, "b9febd093d7b"),
+  ((1 << 32) + 1, "9eafbf7d4c79"),
+  (Int.max_value() - 6, "61b03af6eeec"),
+]
+
+test "the first eight weeks, and four far ones, are as they've always been" {
+  set_time_limit(120s)
+  (first, expected) = each(pinned_weeks)
+  expect fingerprint(first, first + 6) == expected
 }
