@@ -1,4 +1,5 @@
 // Plays an order through a day. The player's orders and the puzzles' targets are both scored here.
+import ./ledger
 import ./money { Bag, Request, Till }
 import ./town { Slot, Town, Visit, slot_count }
 
@@ -21,15 +22,23 @@ pub fn play(town: Town, order: [Visit]) -> List<Event> {
     }
   }
 
+  // No cash is made or lost, at any point in the day.
+  claim ledger.adds_up(town, result)
+  claim every shown in 0..=result.size { ledger.is_conserved(town, result[..shown]) } by {
+    ledger.cash_is_conserved(town, result, shown)
+  }
+
   var tills = town.kiosks.map(kiosk => kiosk.till), bag = Bag.empty(town.bag_limit)
   var events = List<Event>()
   for slot in 0..slot_count {
     invariant keeps_totals(town, tills) and bag.limit == town.bag_limit
     invariant every event in events { is_sound(town, event) }
+    invariant ledger.adds_up(town, events) and is_as_shown(town, events, tills, bag)
 
     for kiosk in 0..town.kiosks.size {
       invariant has_answered(town, events, slot, kiosk)
       invariant every event in events { is_sound(town, event) }
+      invariant ledger.adds_up(town, events) and is_as_shown(town, events, tills, bag)
 
       if order.has(Visit { kiosk, slot }) {
         cash_in = bag.even_out(edit tills[kiosk])
@@ -59,6 +68,12 @@ spec fn is_sound(town: Town, event: Event) -> Bool {
 spec fn keeps_totals(town: Town, tills: [Till]) -> Bool {
   tills.size == town.kiosks.size
     and every at, till in tills { till.cash + till.credit == town.kiosks[at].till.total() }
+}
+
+// The tills and the bag hold the cash that the events last showed in them.
+spec fn is_as_shown(town: Town, events: [Event], tills: [Till], bag: Bag) -> Bool {
+  bag.cash == ledger.carried_after(events)
+    and every kiosk, till in tills { till.cash == ledger.cash_after(town, events, kiosk) }
 }
 
 // Someone is turned away only if the kiosk has too little.
