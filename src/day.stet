@@ -1,7 +1,9 @@
 // Plays an order through a day. The player's orders and the puzzles' targets are both scored here.
+part proofs/day
+
 import ./ledger
 import ./money { Bag, Request, Till }
-import ./town { Slot, Town, Visit, slot_count }
+import ./town { Kiosk, Slot, Town, Visit, slot_count }
 
 // A visit has the cash that the kiosk gained, which is negative if the runner collected some.
 pub type Outcome = served(Request) | turned_away(Request) | visited(Int)
@@ -22,6 +24,12 @@ pub fn play(town: Town, order: [Visit]) -> List<Event> {
     }
   }
 
+  claim served_count(result) + turned_away_count(result) == customer_count(town)
+
+  // Every planned visit takes place, and all happens in order of time.
+  claim every visit in order { has_visit(result, visit) }
+  claim is_in_order(result)
+
   // No cash is made or lost, at any point in the day.
   claim ledger.adds_up(town, result)
   claim every shown in 0..=result.size { ledger.is_conserved(town, result[..shown]) } by {
@@ -31,14 +39,12 @@ pub fn play(town: Town, order: [Visit]) -> List<Event> {
   var tills = town.kiosks.map(kiosk => kiosk.till), bag = Bag.empty(town.bag_limit)
   var events = List<Event>()
   for slot in 0..slot_count {
-    invariant keeps_totals(town, tills) and bag.limit == town.bag_limit
-    invariant every event in events { is_sound(town, event) }
-    invariant ledger.adds_up(town, events) and is_as_shown(town, events, tills, bag)
+    invariant holds_money(town, events, tills, bag)
+    invariant has_reached(town, order, events, slot, 0)
 
     for kiosk in 0..town.kiosks.size {
-      invariant has_answered(town, events, slot, kiosk)
-      invariant every event in events { is_sound(town, event) }
-      invariant ledger.adds_up(town, events) and is_as_shown(town, events, tills, bag)
+      invariant holds_money(town, events, tills, bag)
+      invariant has_reached(town, order, events, slot, kiosk)
 
       if order.has(Visit { kiosk, slot }) {
         cash_in = bag.even_out(edit tills[kiosk])
@@ -63,17 +69,6 @@ spec fn is_sound(town: Town, event: Event) -> Bool {
     and event.till.cash >= 0
     and event.till.credit >= 0
     and 0 <= event.bag.cash <= town.bag_limit
-}
-
-spec fn keeps_totals(town: Town, tills: [Till]) -> Bool {
-  tills.size == town.kiosks.size
-    and every at, till in tills { till.cash + till.credit == town.kiosks[at].till.total() }
-}
-
-// The tills and the bag hold the cash that the events last showed in them.
-spec fn is_as_shown(town: Town, events: [Event], tills: [Till], bag: Bag) -> Bool {
-  bag.cash == ledger.carried_after(events)
-    and every kiosk, till in tills { till.cash == ledger.cash_after(town, events, kiosk) }
 }
 
 // Someone is turned away only if the kiosk has too little.
@@ -111,14 +106,47 @@ spec fn answers(events: [Event], kiosk: Int, slot: Int) -> Int {
   )
 }
 
-// The customers who come before `next_kiosk` in `next_slot` have had an answer, and no others have.
-spec fn has_answered(town: Town, events: [Event], next_slot: Int, next_kiosk: Int) -> Bool {
-  every kiosk in 0..town.kiosks.size {
-    every slot in 0..slot_count {
-      has_come = slot < next_slot or (slot == next_slot and kiosk < next_kiosk)
-      answers(events, kiosk, slot) == if has_come { customers_at(town, kiosk, slot) } else { 0 }
-    }
+// Within a slot, the kiosks take their turns by number.
+spec fn is_before(slot: Int, kiosk: Int, other_slot: Int, other_kiosk: Int) -> Bool {
+  slot < other_slot or (slot == other_slot and kiosk < other_kiosk)
+}
+
+// Nothing happens twice, and a visit comes before the customer who shares its turn.
+pub spec fn is_in_order(events: [Event]) -> Bool {
+  every later in 0..events.size {
+    every earlier in 0..later { precedes(events[earlier], events[later]) }
   }
+}
+
+spec fn precedes(first: Event, second: Event) -> Bool {
+  if first.slot == second.slot and first.kiosk == second.kiosk {
+    first.outcome is :visited(_) and second.outcome is not :visited(_)
+  } else {
+    is_before(first.slot, first.kiosk, second.slot, second.kiosk)
+  }
+}
+
+spec fn has_visit(events: [Event], visit: Visit) -> Bool {
+  events.count(
+    event => event.kiosk == visit.kiosk
+      and event.slot == visit.slot
+      and event.outcome is :visited(_)
+  ) > 0
+}
+
+// How many customers come in the whole day.
+pub spec fn customer_count(town: Town) -> Int { customers_before(town, slot_count) }
+
+spec fn customers_before(town: Town, slot: Int) -> Int {
+  if slot <= 0 {
+    0
+  } else {
+    customers_before(town, slot - 1) + customers_in(town.kiosks, slot - 1)
+  }
+}
+
+spec fn customers_in(kiosks: [Kiosk], slot: Int) -> Int {
+  kiosks.count(kiosk => 0 <= slot < slot_count and kiosk.customers[slot] is not none)
 }
 
 pub fn served_count(events: [Event]) -> Size { events.count(event => event.outcome is :served(_)) }
