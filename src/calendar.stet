@@ -1,6 +1,7 @@
 // Invents the puzzle for each day. A day's number decides everything about it.
 import random { Rng }
-import ./day { play }
+import ./day { customer_count, play }
+import ./forecast
 import ./money { Amount, Request, Till }
 import ./puzzle { Puzzle }
 import ./search
@@ -51,6 +52,9 @@ pub fn weekday_of(number: DayNumber) -> Weekday { Weekday.all[(number - 1) % Wee
 // Of several drafts, this returns the one in which the runner matters most.
 // It may use no port, so no clock, file or real randomness can change the puzzle.
 pub fn puzzle_for(number: DayNumber) -> Puzzle uses nothing {
+  // From Monday to Saturday the target is to serve everyone, and on Sunday all but three at most.
+  claim customer_count(result.town) - result.target <= if number % 7 == 0 { 3 } else { 0 }
+
   var rng = random.new(number)
   var best = next_draft(weekday_of(number), edit rng)
   for _ in 1..drafts_compared {
@@ -63,6 +67,8 @@ pub fn puzzle_for(number: DayNumber) -> Puzzle uses nothing {
 
 // Draws towns until one has a solution that carries cash between kiosks.
 fn next_draft(weekday: Weekday, edit rng: Rng) -> Puzzle {
+  claim customer_count(result.town) - result.target <= weekday.unlucky
+
   loop {
     var kiosks = List<Kiosk>()
     for keeper in keepers(weekday) { kiosks.push(draw_kiosk(keeper, edit rng)) }
@@ -86,11 +92,24 @@ fn delivers_cash(setting: Town, order: [Visit]) -> Bool {
 // is simply to serve everyone. They moved no money, so the rest of that order's day is unchanged.
 fn remove_unserved(edit setting: Town, order: [Visit], kept: Size, edit rng: Rng) {
   require setting.allows(order)
+  claim forecast.turned_away_in_day(setting, order) <= kept
 
   var unserved = play(setting, order).filter(event => event.outcome is :turned_away(_))
+  prove unserved.all_distinct(event => (event.slot, event.kiosk))
   rng.shuffle(edit unserved)
+  prove unserved.all_distinct(event => (event.slot, event.kiosk))
   for at, event in unserved {
-    if at >= kept { setting.kiosks[event.kiosk].customers[event.slot] = none }
+    invariant forecast.turned_away_in_day(setting, order) == unserved.size - max(at - kept, 0)
+    invariant every later in at..unserved.size {
+      unserved[later].kiosk < setting.kiosks.size
+        and forecast.turns_away(setting, order, unserved[later].slot, unserved[later].kiosk)
+    }
+
+    if at >= kept {
+      spec before = setting
+      setting.kiosks[event.kiosk].customers[event.slot] = none
+      proof forecast.removal_changes_no_one_else(setting, before, order, event.slot, event.kiosk)
+    }
   }
 }
 

@@ -26,6 +26,16 @@ test "each day of the week has a target that's well above doing nothing" {
   expect made.town.kiosks.map(kiosk => Int(kiosk.place)).is_sorted()
 }
 
+// No proof says that inventing a day comes to an end.
+test "any day has a puzzle, whose order carries cash between kiosks" (number: DayNumber) {
+  set_time_limit(120s)
+  made = puzzle_for(number)
+  events = play(made.town, made.solution)
+  expect turned_away_count(events) <= if number % 7 == 0 { 3 } else { 0 }
+  expect Set.of(made.solution.map(visit => visit.kiosk)).size >= 2
+  expect events.any(event => event.outcome is :visited(cash_in) and cash_in > 0)
+}
+
 test "the last day that can be numbered has a puzzle" {
   expect puzzle_for(Int.max_value()).target > 0
 }

@@ -1,6 +1,7 @@
 // Plays an order through a day. The player's orders and the puzzles' targets are both scored here.
 part proofs/day
 
+import ./forecast
 import ./ledger
 import ./money { Bag, Request, Till }
 import ./town { Kiosk, Slot, Town, Visit, slot_count }
@@ -36,15 +37,23 @@ pub fn play(town: Town, order: [Visit]) -> List<Event> {
     ledger.cash_is_conserved(town, result, shown)
   }
 
+  // Those who are turned away are the ones that the forecast names.
+  claim turned_away_count(result) == forecast.turned_away_in_day(town, order)
+  claim every event in result { is_forecast(town, order, event) }
+
   var tills = town.kiosks.map(kiosk => kiosk.till), bag = Bag.empty(town.bag_limit)
   var events = List<Event>()
   for slot in 0..slot_count {
     invariant holds_money(town, events, tills, bag)
     invariant has_reached(town, order, events, slot, 0)
+    invariant has_made_visits(order, events, slot, 0), has_counted(town, events, slot, 0)
+    invariant is_as_forecast(town, order, events, tills, bag, slot, 0)
 
     for kiosk in 0..town.kiosks.size {
       invariant holds_money(town, events, tills, bag)
       invariant has_reached(town, order, events, slot, kiosk)
+      invariant has_made_visits(order, events, slot, kiosk), has_counted(town, events, slot, kiosk)
+      invariant is_as_forecast(town, order, events, tills, bag, slot, kiosk)
 
       if order.has(Visit { kiosk, slot }) {
         cash_in = bag.even_out(edit tills[kiosk])
@@ -80,6 +89,10 @@ spec fn is_fair(event: Event) -> Bool {
   }
 }
 
+spec fn is_forecast(town: Town, order: [Visit], event: Event) -> Bool {
+  if event.outcome is :turned_away(_) { forecast.turns_away(town, order, event.slot, event.kiosk) }
+}
+
 // The event is about one of the town's customers, or one of the order's visits.
 spec fn is_expected(town: Town, order: [Visit], event: Event) -> Bool {
   match event.outcome {
@@ -107,7 +120,7 @@ spec fn answers(events: [Event], kiosk: Int, slot: Int) -> Int {
 }
 
 // Within a slot, the kiosks take their turns by number.
-spec fn is_before(slot: Int, kiosk: Int, other_slot: Int, other_kiosk: Int) -> Bool {
+pub spec fn is_before(slot: Int, kiosk: Int, other_slot: Int, other_kiosk: Int) -> Bool {
   slot < other_slot or (slot == other_slot and kiosk < other_kiosk)
 }
 

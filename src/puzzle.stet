@@ -16,6 +16,8 @@ pub type Puzzle {
 
 // Returns none if the runner couldn't follow `solution`, or if it does no good.
 pub fn Puzzle.played_from(town: Town, solution: [Visit]) -> Puzzle? {
+  claim if result is some(made) { made.town == town and made.solution == solution }
+
   if not town.allows(solution) { return none }
   target = served_count(play(town, solution))
   idle_score = served_count(play(town, []))

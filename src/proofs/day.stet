@@ -13,15 +13,21 @@ spec fn holds_money(town: Town, events: [Event], tills: [Till], bag: Bag) -> Boo
 
 // All that comes before this kiosk's turn in this slot has happened, and nothing else has.
 spec fn has_reached(town: Town, order: [Visit], events: [Event], slot: Int, kiosk: Int) -> Bool {
-  0 <= kiosk <= town.kiosks.size
-    and (every event in events { is_sound(town, event) and is_fair(event) })
+  (every event in events { is_sound(town, event) and is_fair(event) })
     and (every event in events { is_expected(town, order, event) })
     and (every event in events { is_before(event.slot, event.kiosk, slot, kiosk) })
     and is_in_order(events)
     and has_answered(town, events, slot, kiosk)
-    and (every visit in order {
-      if is_before(visit.slot, visit.kiosk, slot, kiosk) { has_visit(events, visit) }
-    })
+}
+
+spec fn has_made_visits(order: [Visit], events: [Event], slot: Int, kiosk: Int) -> Bool {
+  every visit in order {
+    if is_before(visit.slot, visit.kiosk, slot, kiosk) { has_visit(events, visit) }
+  }
+}
+
+spec fn has_counted(town: Town, events: [Event], slot: Int, kiosk: Int) -> Bool {
+  0 <= kiosk <= town.kiosks.size
     and events.count(event => event.outcome is :served(_))
         + events.count(event => event.outcome is :turned_away(_))
       == customers_before(town, slot) + customers_in(town.kiosks[..kiosk], slot)
@@ -35,4 +41,21 @@ spec fn has_answered(town: Town, events: [Event], next_slot: Int, next_kiosk: In
       answers(events, kiosk, slot) == if has_come { customers_at(town, kiosk, slot) } else { 0 }
     }
   }
+}
+
+spec fn is_as_forecast(
+  town: Town,
+  order: [Visit],
+  events: [Event],
+  tills: [Till],
+  bag: Bag,
+  slot: Int,
+  kiosk: Int,
+) -> Bool {
+  state = forecast.state_at(town, order, slot, kiosk)
+  tills.size == state.tills.size
+    and (every at, till in tills { till.cash == state.tills[at] })
+    and bag.cash == state.bag
+    and events.count(event => event.outcome is :turned_away(_)) == state.turned_away
+    and (every event in events { is_forecast(town, order, event) })
 }
