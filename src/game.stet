@@ -7,7 +7,7 @@ import ./town { Visit }
 
 pub type Game {
   pub readonly puzzle: Puzzle,
-  pub readonly plan: Plan = Plan {},
+  pub readonly plan: Plan = Plan.empty(),
   // Why the last edit was refused, if it was.
   pub readonly refusal: Refusal? = none,
   // The day as it was last played, which at first is with no visits.
