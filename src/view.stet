@@ -11,6 +11,8 @@ import ./watching
 import ./widgets
 
 const screen_rows = 24
+const game_name = " The Cash Runner  "
+const scores_width = " ★★★ Best 99  Target 99 ".char_count()
 const closing_keys: List<Key> = [:enter, :escape, :char(' '), :char('?')]
 
 // This runs again after every key or timer, so the state changes only inside a handler.
@@ -51,11 +53,15 @@ fn game_screen(edit app: App) {
 }
 
 fn title_bar(app: App) {
+  day_title = "Day {app.number}: {calendar.weekday_of(app.number).title}"
+
+  // The game's name gives way to a day with a very long number.
+  is_crowded = game_name.size + day_title.size > board.width - scores_width
   ui.row(() => {
     ui.styled_text(
       runs: [
-        Run { text: " The Cash Runner  ", style: styles.runner },
-        Run { text: "Day {app.number}: {calendar.weekday_of(app.number).title}" },
+        Run { text: if is_crowded { " " } else { game_name }, style: styles.runner },
+        Run { text: day_title },
       ],
       wraps: false,
       width: :fill,

@@ -2,7 +2,9 @@
 import ./game { Game }
 import ./puzzle { Puzzle }
 import ./samples { order_of, small_town }
+import ./town { Slot, Visit }
 
+const up = "\x1b[A"
 const down = "\x1b[B"
 const right = "\x1b[C"
 const left = "\x1b[D"
@@ -57,6 +59,35 @@ test "the keys arrange visits" {
   expect player.press(down).contains("Visit 1: Baraka at 09:30")
   expect player.press("x").contains("Runner 1 of 3")
   expect player.press("1c").contains("Runner 0 of 3")
+}
+
+// With two kiosks or two visits, as above, opposite keys would do the same thing.
+test "each key makes its own edit" {
+  cases: List<(Text, List<(Size, Slot)>, Size)> = [
+    ("1", [(0, 1), (1, 3), (0, 5), (3, 8)], 2),
+    ("2", [(0, 1), (1, 3), (1, 4), (3, 6)], 2),
+    ("3", [(0, 1), (1, 3), (2, 5), (3, 6)], 2),
+    ("4", [(0, 1), (1, 3), (3, 5), (3, 6)], 2),
+    (right, [(0, 1), (1, 4), (3, 6)], 1),
+    (right + left, [(0, 1), (1, 3), (3, 6)], 1),
+    (up, [(0, 1), (0, 3), (3, 6)], 1),
+    (down, [(0, 1), (2, 4), (3, 5)], 1),
+    ("\t", [(0, 1), (1, 3), (3, 5)], 2),
+    ("\x1b[Z", [(0, 1), (1, 3), (3, 5)], 0),
+    ("<", [(1, 1), (0, 3), (3, 6)], 0),
+    (">", [(0, 1), (3, 4), (1, 6)], 2),
+    ("x", [(0, 1), (3, 5)], 0),
+    ("\x7f", [(0, 1), (3, 5)], 0),
+    ("\x1b[3~", [(0, 1), (3, 5)], 0),
+    ("c", [], 0),
+  ]
+  (key, visits, selected) = each(cases)
+
+  // Friday has kiosks at the market, the bus stop, the farm and the farm.
+  var player = Player.on_day(5)
+  _ = player.press("124\t\t{key}")
+  expect player.app.game.plan.order == order_of(visits)
+  expect player.app.game.plan.selected == selected
 }
 
 test "a refusal is explained until the next edit" {
@@ -142,17 +173,38 @@ test "hints give away the target's order, a visit at a time" {
   expect screen.lines()[3].trim() == "?" and screen.lines()[6].trim() == "?"
 }
 
-test "typing in the hints earns three stars on every day of the week" {
-  var player = Player.on_day(each(1..=7))
-  _ = player.press("hhhhhh")
-  for hint in copy player.app.game.hints() {
-    _ = player.press("{hint.kiosk + 1}")
-    soonest = player.app.game.plan.selected_visit() else panic("it wasn't added")
-    expect not player.press(right.repeat(hint.slot - soonest.slot)).contains("…")
+// Adds each visit, and moves it later until it's in its slot.
+fn Player.type_in(edit self, order: [Visit]) {
+  for visit in order {
+    _ = @press("{visit.kiosk + 1}")
+    soonest = @app.game.plan.selected_visit() else panic("it wasn't added")
+    expect not @press(right.repeat(visit.slot - soonest.slot)).contains("…")
   }
 
+  expect @app.game.plan.order == order
+}
+
+fn follow_hints(number: calendar.DayNumber) {
+  var player = Player.on_day(number)
+  _ = player.press("hhhhhh")
+  player.type_in(copy player.app.game.hints())
   screen = player.press("\r\r")
   expect screen.contains("★★★ Best {player.app.game.puzzle.target}") and not screen.contains("…")
+  expect screen.contains("Day {number}: {calendar.weekday_of(number).title}")
+}
+
+test "typing in the hints earns three stars on every day of the first four weeks" {
+  set_time_limit(120s)
+  follow_hints(each(1..=28))
+}
+
+test "the title bar has room for a day with a long number" {
+  follow_hints(each(1_003_498_753_088, Int.max_value()))
+}
+
+test "typing in the hints earns three stars on any day" (number: calendar.DayNumber) {
+  set_time_limit(120s)
+  follow_hints(number)
 }
 
 test "no keys make an order that can't be walked, or a screen that doesn't fit" (

@@ -36,3 +36,31 @@ spec fn is_no_later(order: [Visit], wishes: [Wish]) -> Bool {
     order[at].kiosk == wish.kiosk and order[at].slot <= wish.slot
   }
 }
+
+// Every order that the runner could walk can be entered, by adding each visit and moving it later.
+// The game doesn't call this. It's here for its claims.
+pub fn entered(town: Town, order: [Visit]) -> Plan {
+  proved require town.is_possible(order)
+  claim never panics
+  claim terminates
+  claim succeeds and result.order == order
+
+  var plan = Plan.empty()
+  for done, visit in order {
+    invariant plan.order == order[..done] and plan.selected == max(done - 1, 0)
+
+    prove grants(town, plan, :add(visit.kiosk), order[..=done])
+    plan = plan.edited(town, :add(visit.kiosk))
+    while plan.order[done].slot < visit.slot {
+      invariant plan.order.size == done + 1 and plan.selected == done
+      invariant plan.order[..done] == order[..done] and town.is_possible(plan.order)
+      invariant plan.order[done].kiosk == visit.kiosk and plan.order[done].slot <= visit.slot
+      decreases visit.slot - plan.order[done].slot
+
+      prove grants(town, plan, :later, order[..=done])
+      plan = plan.edited(town, :later)
+    }
+  }
+
+  plan
+}
