@@ -1,5 +1,5 @@
 // The player's progress on one puzzle. This module knows nothing about the screen.
-import ./day { Event, play, served_count }
+import ./day { Event, is_in_order, play, served_count }
 import ./plan { Edit, Plan, Refusal }
 import ./playback { Playback }
 import ./puzzle { Puzzle }
@@ -20,10 +20,19 @@ pub type Game {
 }
   // Whatever keys are pressed, the runner could walk the player's order.
   claim @puzzle.town.is_possible(@plan.order)
+  // What plays out is the order that's drawn beside it, and no key makes it lose its place.
+  claim if @playback is some(playback) {
+    @last_run == play(@puzzle.town, @plan.order)
+      and is_in_order(@last_run)
+      and playback.fits(@last_run)
+  }
 
 pub fn Game.new(puzzle: Puzzle) -> Game { Game { puzzle, last_run: play(puzzle.town, []) } }
 
 pub fn Game.edit_plan(edit self, change: Edit) {
+  proved require @playback is none
+  claim @playback is none
+
   @refusal = none
   @plan = @plan.edited(@puzzle.town, change) catch reason {
     @refusal = reason
@@ -43,6 +52,9 @@ pub fn Game.start_day(edit self) {
 // Moves the playback, or leaves it. The score isn't recorded until it's on the screen, which it
 // also is once the player has gone back to planning.
 pub fn Game.set_playback(edit self, next: Playback?) {
+  proved require @playback is not none
+  proved require if next is some(playback) { playback.fits(@last_run) }
+
   @playback = next
   if next is some(playback) and not playback.is_over(@last_run) { return }
   @best = max(@best else 0, @score())

@@ -27,6 +27,8 @@ const edit_keys: List<(Key, Edit)> = [
 ]
 
 pub fn show(edit game: Game) {
+  proved require game.playback is none
+
   setting = game.puzzle.town
   widgets.status_row(setting, game.plan.order, game.last_run, none)
   ui.canvas(height: :fixed(board.height(setting)), (edit frame) => {

@@ -1,5 +1,7 @@
 // How far a day has played out on the screen.
-import ./day { Event }
+part proofs/playback
+
+import ./day { Event, is_in_order }
 import ./town { Slot, slot_count }
 
 const last_slot = slot_count - 1
@@ -7,7 +9,16 @@ const last_slot = slot_count - 1
 // The first `shown` events have happened, and the clock is at `now`.
 pub data Playback { shown: Size = 0, now: Slot = 0, is_paused: Bool = false }
 
+// Nothing from a later slot has been shown, and nothing from an earlier one has been passed over.
+pub spec fn Playback.fits(self, events: [Event]) -> Bool {
+  @shown <= events.size and every at, event in events {
+    if at < @shown { event.slot <= @now } else { event.slot >= @now }
+  }
+}
+
 pub fn Playback.at_end(events: [Event]) -> Playback {
+  claim result.fits(events) and result.is_over(events)
+
   Playback { shown: events.size, now: last_slot }
 }
 
@@ -17,6 +28,9 @@ pub fn Playback.is_over(self, events: [Event]) -> Bool {
 
 // Shows the next event, or moves the clock on if this slot has no more.
 pub fn Playback.forward(edit self, events: [Event]) {
+  proved require is_in_order(events), @fits(events)
+  claim @fits(events)
+
   if events.get(@shown) is some(next) and next.slot == @now {
     @shown += 1
   } else if @now < last_slot {
@@ -26,6 +40,9 @@ pub fn Playback.forward(edit self, events: [Event]) {
 
 // Undoes `forward`.
 pub fn Playback.back(edit self, events: [Event]) {
+  proved require is_in_order(events), @fits(events)
+  claim @fits(events)
+
   if @current(events) is not none { @shown -= 1 } else if @now > 0 { @now -= 1 }
 }
 

@@ -1,8 +1,11 @@
 // A Session runs the view with no terminal.
+import random
+import ./day { Event }
 import ./game { Game }
 import ./puzzle { Puzzle }
 import ./samples { order_of, small_town }
-import ./town { Slot, Visit }
+import ./story
+import ./town { Slot, Town, Visit }
 
 const up = "\x1b[A"
 const down = "\x1b[B"
@@ -207,6 +210,19 @@ test "typing in the hints earns three stars on any day" (number: calendar.DayNum
   follow_hints(number)
 }
 
+// Presses one of the keys that work now, lets a little time pass, and returns the screen.
+fn Player.press_one_of_the_keys(edit self, choice: Size) -> Text {
+  events = @session.active_events()
+  @session.send_event(events[choice % events.size])
+  @session.advance(300ms)
+  screen = @press("")
+  if not @session.has_quit() { return screen }
+
+  // A session that has quit ignores every key, which would leave the rest of a test doing nothing.
+  @session = ui.Session.new((80, 24))
+  @press("")
+}
+
 test "no keys make an order that can't be walked, or a screen that doesn't fit" (
   choices: List<u8>,
 ) {
@@ -216,12 +232,95 @@ test "no keys make an order that can't be walked, or a screen that doesn't fit" 
   for choice in choices {
     // Inventing the later days would take most of this test's time.
     if player.app.number > 2 { _ = player.press("p") }
-    events = player.session.active_events()
-    player.session.send_event(events[choice % events.size])
-    player.session.advance(300ms)
-    expect not player.press("").contains("…")
+    expect not player.press_one_of_the_keys(choice).contains("…")
     expect player.app.game.puzzle.town.allows(player.app.game.plan.order)
   }
+}
+
+// The board starts below the title bar and the status row.
+fn board_cell(screen: Str, row: Size, slot: Slot) -> Text {
+  chars = screen.lines()[2 + row].pad_end(80).char_list()
+  var text = ""
+  for char in chars[19 + 3 * slot..22 + 3 * slot] { text.push_char(char) }
+  text.trim()
+}
+
+// Reads each kiosk's customers and cash off the board, on which these events have been shown.
+fn check_board(screen: Str, setting: Town, events: [Event]) {
+  for number, kiosk in setting.kiosks {
+    expect screen.lines()[4 + 3 * number].starts_with(" {number + 1} {kiosk.name}")
+    for slot, customer in kiosk.customers {
+      expect board_cell(screen, 2 + 3 * number, slot) == match customer {
+        some(:deposit(amount)) => "+{amount}"
+        some(:withdraw(amount)) => "-{amount}"
+        none => ""
+      }
+    }
+  }
+
+  for event in events {
+    below = board_cell(screen, 3 + 3 * event.kiosk, event.slot)
+    match event.outcome {
+      :served(_) => expect below == "{event.till.cash}"
+      :turned_away(_) => expect below == "×"
+      :visited(_) => expect board_cell(screen, 2 + 3 * setting.kiosks.size, event.slot)
+          == "@{event.kiosk + 1}"
+        and board_cell(screen, 3 + 3 * setting.kiosks.size, event.slot) == "{event.bag.cash}"
+    }
+  }
+
+  served = events.count(event => event.outcome is :served(_))
+  lost = events.count(event => event.outcome is :turned_away(_))
+  expect screen.lines()[1].ends_with(": {served} served  {lost} turned away")
+  expect screen.lines()[2..6 + 3 * setting.kiosks.size].sum(line => line.count("×")) == lost
+}
+
+test "on each day of the week, the clock brings every event to the screen once, in order" {
+  var player = Player.on_day(each(1..=7))
+  made = copy player.app.game.puzzle
+  order = made.solution[..each(0, made.solution.size / 2, made.solution.size)]
+  player.type_in(order)
+  events = day.play(made.town, order)
+  expected = events.map(event => " {story.line(made.town, event)}")
+
+  var screen = player.press("\r"), told = List<Text>()
+  while player.session.next_timeout() is some(wait) {
+    player.session.advance(wait)
+    screen = player.press("")
+    if screen.lines().last_where(line => expected.has(line)) is some(latest)
+        and told.last() != latest {
+      told.push(latest)
+    }
+
+    check_board(screen, made.town, events[..told.size])
+  }
+
+  expect told == expected and screen.contains("You served")
+}
+
+// One long walk from each day, since inventing a puzzle for many short ones would be slow.
+test "on no day of the week do random keys spoil the screen" {
+  set_time_limit(120s)
+  number = each(1..=7)
+  var player = Player.on_day(number), rng = random.new(number), reached_closing = false
+  _ = player.press("")
+  for _ in 0..1000 {
+    screen = player.press_one_of_the_keys(rng.below(1 << 20))
+    expect not screen.contains("…") and screen.lines()[23].contains("q quit")
+
+    game = player.app.game
+    if not player.app.is_reading_help and game.playback is some(playback) {
+      check_board(screen, game.puzzle.town, game.last_run[..playback.shown])
+      if playback.is_over(game.last_run) { reached_closing = true }
+    }
+
+    // Stay on this day, so that its plan grows.
+    if player.app.number != number {
+      _ = player.press(if player.app.number > number { "p" } else { "n" })
+    }
+  }
+
+  expect reached_closing
 }
 
 test "a small window is told what's needed, and q still quits" {

@@ -1,7 +1,7 @@
 // The screen on which the day plays out.
 import extra/term_ui as ui
 import ./board
-import ./day { Event }
+import ./day { Event, is_in_order }
 import ./game { Game }
 import ./playback { Playback }
 import ./story
@@ -9,6 +9,8 @@ import ./styles
 import ./widgets
 
 pub fn show(edit game: Game, playback: Playback) {
+  proved require game.playback == playback
+
   setting = game.puzzle.town
   events = game.last_run[..playback.shown]
   is_over = playback.is_over(game.last_run)
@@ -47,6 +49,9 @@ pub fn show(edit game: Game, playback: Playback) {
 
 // Returns none if the player goes back to planning.
 fn after_input(playback: Playback, events: [Event]) -> Playback? {
+  proved require is_in_order(events), playback.fits(events)
+  claim if result is some(moved) { moved.fits(events) }
+
   var next = playback
   is_over = playback.is_over(events)
   if ui.is_pressed(:escape) { return none }
