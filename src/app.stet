@@ -9,7 +9,17 @@ pub type App {
   other_days: Map<DayNumber, Game> = Map(),
 }
 
-pub fn App.new(number: DayNumber) -> App { App { number, game: new_game(number) } }
+// Each day's progress is on that day's puzzle, so a score can't turn up under another day's title.
+pub spec fn App.has_own_puzzles(self) -> Bool {
+  @game.puzzle == calendar.puzzle_for(@number)
+    and every number, game in @other_days { game.puzzle == calendar.puzzle_for(number) }
+}
+
+pub fn App.new(number: DayNumber) -> App {
+  claim result.number == number and result.has_own_puzzles()
+
+  App { number, game: new_game(number) }
+}
 
 fn new_game(number: DayNumber) -> Game { Game.new(calendar.puzzle_for(number)) }
 
@@ -22,6 +32,22 @@ pub fn App.previous_day(edit self) {
 }
 
 fn App.go_to(edit self, number: DayNumber) {
+  proved require number != @number
+  claim @number == number
+  claim if (old self).has_own_puzzles() { @has_own_puzzles() }
+
+  // The day that's left keeps its plan, hints and scores, and the one that's opened is as it was.
+  claim @other_days.get(old @number) is some(left)
+    and left.plan == old @game.plan
+    and left.hints() == (old @game).hints()
+    and (old @game.scored).is_prefix_of(left.scored)
+  claim if (old @other_days).get(number) is some(kept) { @game == kept } else { @game.best is none }
+  claim every other: DayNumber {
+    other == number
+      or other == old @number
+      or @other_days.get(other) == (old @other_days).get(other)
+  }
+
   if @game.playback is not none { @game.set_playback(none) }
   opened = @other_days.swap_remove(number) else new_game(number)
   @other_days[@number] = replace(edit @game, opened)

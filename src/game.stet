@@ -2,7 +2,7 @@
 import ./day { Event, is_in_order, play, served_count }
 import ./plan { Edit, Plan, Refusal }
 import ./playback { Playback }
-import ./puzzle { Puzzle }
+import ./puzzle { Puzzle, max_stars }
 import ./town { Visit }
 
 pub type Game {
@@ -17,6 +17,8 @@ pub type Game {
   // The best score of a day whose end the player has seen.
   pub readonly best: Size? = none,
   hints_asked: Size = 0,
+  // The plans that the player has played on this puzzle, and has seen the score of.
+  pub readonly scored: ProofOnly<List<Plan>> = proof_only([]),
 }
   // Whatever keys are pressed, the runner could walk the player's order.
   claim @puzzle.town.is_possible(@plan.order)
@@ -26,12 +28,37 @@ pub type Game {
       and is_in_order(@last_run)
       and playback.fits(@last_run)
   }
+  // The best score is that of one of the player's orders, and none of them scored more.
+  claim every tried in @scored { @puzzle.town.is_possible(tried.order) }
+  claim match @best {
+    none => @scored.is_empty()
+    some(best) => (every tried in @scored { served_count(play(@puzzle.town, tried.order)) <= best })
+      and any tried in @scored { served_count(play(@puzzle.town, tried.order)) == best }
+  }
+  // An order is only scored while it's being played, and none is ever forgotten.
+  claim every method {
+    @puzzle == old @puzzle
+      and (@scored == old @scored
+        or (old @playback is not none and @scored == old @scored + [old @plan]))
+  }
+  claim @hints_asked <= @puzzle.solution.size
 
-pub fn Game.new(puzzle: Puzzle) -> Game { Game { puzzle, last_run: play(puzzle.town, []) } }
+pub fn Game.new(puzzle: Puzzle) -> Game {
+  claim result.puzzle == puzzle and result.best is none
+
+  Game { puzzle, last_run: play(puzzle.town, []) }
+}
 
 pub fn Game.edit_plan(edit self, change: Edit) {
   proved require @playback is none
   claim @playback is none
+
+  // The edit is made, or else the plan is left as it was and the player is told why.
+  claim if (old @plan).edited(@puzzle.town, change) returns edited {
+    @plan == edited and @refusal is none
+  } else {
+    @plan == old @plan and @refusal is not none
+  }
 
   @refusal = none
   @plan = @plan.edited(@puzzle.town, change) catch reason {
@@ -54,10 +81,29 @@ pub fn Game.start_day(edit self) {
 pub fn Game.set_playback(edit self, next: Playback?) {
   proved require @playback is not none
   proved require if next is some(playback) { playback.fits(@last_run) }
+  claim @playback == next and @plan == old @plan and @hints() == (old self).hints()
+  claim if next is some(playback) and not playback.is_over(@last_run) {
+    @scored == old @scored
+  } else {
+    @scored == old @scored + [@plan]
+  }
 
   @playback = next
   if next is some(playback) and not playback.is_over(@last_run) { return }
   @best = max(@best else 0, @score())
+  @scored = proof_only(@scored + [@plan])
+}
+
+// The stars for the best score, or none if there isn't one yet.
+pub fn Game.stars(self) -> Size? {
+  claim (result is none) == @scored.is_empty()
+  claim (result == max_stars) == any tried in @scored {
+    served_count(play(@puzzle.town, tried.order)) >= @puzzle.target
+  }
+
+  claim if @best is some(best) { result == @puzzle.stars(best) }
+
+  @puzzle.stars(try @best)
 }
 
 pub fn Game.score(self) -> Size { served_count(@last_run) }

@@ -32,6 +32,7 @@ pub fn Puzzle.stars(self, score: Size) -> Size {
   claim result <= max_stars
   claim (result == max_stars) == (score >= @target)
   claim (result == 0) == (score <= @idle_score)
+  claim (result >= 2) == (3 * score >= 2 * @target + @idle_score)
 
   gain = score - @idle_score
   if score >= @target { return max_stars }

@@ -17,6 +17,8 @@ const closing_keys: List<Key> = [:enter, :escape, :char(' '), :char('?')]
 
 // This runs again after every key or timer, so the state changes only inside a handler.
 pub fn show(edit app: App) {
+  claim if (old app).has_own_puzzles() { app.has_own_puzzles() }
+
   ui.with_size((columns, rows) => {
     if columns < board.width or rows < screen_rows {
       return ui.text(
@@ -32,6 +34,8 @@ pub fn show(edit app: App) {
 }
 
 fn game_screen(edit app: App) {
+  claim if (old app).has_own_puzzles() { app.has_own_puzzles() }
+
   title_bar(app)
   if app.is_reading_help {
     help.show()
@@ -66,11 +70,8 @@ fn title_bar(app: App) {
       wraps: false,
       width: :fill,
     )
-    if app.game.best is some(best) {
-      ui.label(
-        " {widgets.stars_text(app.game.puzzle.stars(best))} Best {best} ",
-        style: styles.award,
-      )
+    if app.game.best is some(best) and app.game.stars() is some(stars) {
+      ui.label(" {widgets.stars_text(stars)} Best {best} ", style: styles.award)
     }
 
     ui.label(" Target {app.game.puzzle.target} ", style: styles.strong)

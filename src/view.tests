@@ -152,6 +152,25 @@ test "each day keeps its plan and its best score" {
   expect player.press("n") == second
 }
 
+test "a day that's left while it plays is scored, and only that day" {
+  var player = Player.new()
+  expect not player.press("1{right}{right}\r").contains("Best")
+  _ = player.press(each("", "\x1b"))
+  expect not player.press("n").contains("Best")
+  screen = player.press("p")
+  expect screen.contains("★☆☆ Best 3") and screen.contains("Last run: 3 served")
+}
+
+test "a plan that was never played, or a hint, earns nothing" {
+  var player = Player.new()
+  _ = player.press("hh")
+  player.type_in(order_of([(0, 4), (1, 11)]))
+  screen = player.press("np")
+  expect screen.contains("Hint 2 of 2") and screen.contains("Last run: 2 served")
+  expect not screen.contains("Best") and not screen.contains("★")
+  expect player.press("\r\r").contains("★★★ Best 4")
+}
+
 test "there's no day after the last that can be numbered" {
   var player = Player.on_day(Int.max_value())
   _ = player.press("n")
