@@ -15,6 +15,8 @@
 6. Every customer is shown once, served or turned away, and nobody is turned away whom the kiosk
    could have served.
 7. The runner is never at a kiosk sooner than the road allows.
+8. I can enter every order that the runner could walk.
+9. A day's best score and stars come from an order that I played on that day.
 
 ## Other rules
 - A day runs from 08:00 to 18:00. The runner starts at the bus stop with an empty bag, and may end
@@ -26,8 +28,9 @@
 - From Monday to Saturday, the target is to serve everyone. On Sunday it may leave out up to three.
 - One star is for any gain over doing nothing, and two for two thirds of the target's gain. Hints
   cost no stars.
-- An edit moves other visits as far as it must to make room. If that would push one out of the day,
-  the edit is refused with a reason.
+- An edit moves visits only as far as it must to make room: earlier for ←, and later for any other
+  key. If that would push one out of the day, the edit is refused with a reason.
+- A played order counts toward the best score at closing, or as soon as you leave its playback.
 - While you plan, the timeline shows the day as it was last played, at first with no visits.
 - A day's number always gives the same puzzle. Every day is open from the start.
 - Each day keeps its plan, hints and best score until you quit. Nothing is saved.

@@ -31,20 +31,52 @@ plan. On either screen, n and p change the day, ? explains the game and q quits.
 To solve day 1, collect from Amina at 10:00 and deliver to Baraka at 15:00.
 
 ## What's proved
+The proofs are about the game's rules and its state. They stop at the screen and the keyboard.
+
+**A day**
 - No exchange changes a kiosk's combined cash and credit, and neither goes below zero. That holds
   after every event of every day.
-- The runner never carries more than the limit. At a visit, the bag gains or loses just the cash
-  that the kiosk loses or gains, and the kiosk is never left with less of what it was short of.
-- In a day's events, each customer is served or turned away exactly once, and is turned away only
-  if the kiosk has too little.
-- Every puzzle's target is the score of an order that was played by the same code that plays yours.
-  It's higher than the score for doing nothing. Three stars go to exactly the scores that reach it.
+- The runner never carries more than the limit. A visit never leaves a kiosk with less of what it
+  was short of.
+- No cash is made or lost. Each event starts from the till and the bag that the earlier ones left,
+  and changes them by just the amount that it shows. So at every point, the tills and the bag hold
+  what the kiosks opened with, plus the deposits, less the withdrawals.
+- Each customer is served or turned away exactly once, and is turned away only if the kiosk has too
+  little. The score is the number of customers, less those who were turned away.
+- Each planned visit takes place once, and no other does. Events are in order of time.
 - Your order and the target's both keep to the day's number of visits, and leave time for each walk.
+  The route that's worked out for drawing never skips a stretch of the road.
+
+**A puzzle**
+- Every target is the score of an order that was played by the same code that plays yours. It's
+  higher than the score for doing nothing.
+- On every day from Monday to Saturday the target is to serve everyone, and on Sunday all but three
+  at most.
+- Three stars go to exactly the scores that reach the target, at least two to those that get two
+  thirds of the way, and none to those that are no better than doing nothing.
+
+**Your plan and your score**
+- Each edit does what it says, and moves no visit further than it must. It's refused only if it has
+  nothing to act on, no visits are left, or a visit would be pushed out of the day. Your plan is
+  then left as it was.
+- Every order that the runner could walk can be entered, by adding visits and moving them later.
+- The playback steps through every event once, in order, and each step can be taken back. It's
+  always of the plan that you have now.
+- A day's best score is the highest of the orders that you played and saw the score of. It has three
+  stars just when one of those reached the target.
+- No key puts one day's progress under another's number. Changing days keeps each day's plan, hints
+  and scores.
 
 ## What's only tested
-- That every planned visit takes place, in order of time, and that the score counts those served.
-  Whole days are compared with a plain model on generated towns.
-- That each edit does what its key says, and that the target's order can be typed in, which is
-  tried for days 1 to 7.
-- That inventing a day's puzzle comes to an end. A target needn't be the best possible score.
-- All that's drawn, the playback, and starting and quitting.
+- Which key makes which edit or step. Targets are typed in for the first four weeks and for
+  generated days, and random keys are pressed on every day of the week.
+- All that's drawn, including the best score and its stars, and the playback's timing. On each day
+  of the first week, every customer is read back off the screen as the day plays out.
+- That a day's number gives the same puzzle from one version to the next. The puzzles of 84 days
+  are pinned, and the compiler checks that inventing one uses no clock, file or real randomness.
+- That inventing a day's puzzle comes to an end. The proofs about puzzles and your progress assume
+  that it does. A target needn't be the best possible score.
+- Starting and quitting.
+
+Indexes and sums that aren't proved safe, most of them in drawing and in inventing a puzzle, are
+checked as the game runs.
