@@ -93,7 +93,6 @@ pub proof fn removal_changes_no_one_else(
     }
   } by {
     states_agree(fewer, town, order, slot, kiosk, time, at)
-    states_agree(fewer, town, order, slot, kiosk, time, at + 1)
   }
 
   states_agree(fewer, town, order, slot, kiosk, slot_count, 0)

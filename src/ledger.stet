@@ -58,7 +58,6 @@ pub proof fn cash_is_conserved(town: Town, events: [Event], shown: Int) {
   } else {
     cash_is_conserved(town, events, shown - 1)
     one_till_changes(town, events[..shown - 1], events[shown - 1], town.kiosks.size)
-    prove events[..shown] == events[..shown - 1] + [events[shown - 1]]
   }
 }
 

@@ -11,6 +11,7 @@ pub fn watched(events: [Event]) -> List<Event> {
 
   var playback = Playback {}, seen = List<Event>()
   while not playback.is_over(events) {
+    // What has been seen is just what the playback counts as shown.
     invariant playback.fits(events) and seen == events[..playback.shown]
     decreases events.size - playback.shown + last_slot - playback.now
 
