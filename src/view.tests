@@ -142,6 +142,19 @@ test "the best score appears only at closing, and a worse one doesn't replace it
   expect screen.contains("★☆☆ Best 3") and screen.contains("☆☆☆ You served 2")
 }
 
+test "the title bar has the stars that the best score earns" {
+  cases: List<(List<(Size, Slot)>, Text)> = [
+    ([], "☆☆☆ Best 7"),
+    ([(0, 4)], "★☆☆ Best 9"),
+    ([(0, 4), (1, 15)], "★★☆ Best 11"),
+    ([(0, 4), (1, 14)], "★★★ Best 12"),
+  ]
+  (visits, award) = each(cases)
+  var player = Player.on_day(1)
+  player.type_in(order_of(visits))
+  expect player.press("\r\r").lines()[0].contains(award)
+}
+
 test "each day keeps its plan and its best score" {
   var player = Player.new()
   first = player.press("1{right}{right}\r\r\r")
