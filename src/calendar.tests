@@ -1,5 +1,4 @@
-import codec
-import sha256
+import /test/fingerprints { description, fingerprint }
 import ./day { served_count, turned_away_count }
 
 test "every rhythm covers the day, and no two are alike" {
@@ -38,32 +37,6 @@ test "any day has a puzzle, whose order carries cash between kiosks" (number: Da
 
 test "the last day that can be numbered has a puzzle" {
   expect puzzle_for(Int.max_value()).target > 0
-}
-
-// All that makes a puzzle what it is. It's spelled out here, so that renaming a field changes
-// nothing.
-fn description(made: Puzzle) -> Text {
-  setting = made.town
-  var text = "bag {setting.bag_limit}, visits {setting.max_visits}\n"
-  for kiosk in setting.kiosks {
-    customers = kiosk.customers.map(customer => match customer {
-      some(:deposit(amount)) => "+{amount}"
-      some(:withdraw(amount)) => "-{amount}"
-      none => "."
-    })
-
-    text.add("{kiosk.name}, {kiosk.place.title}, {kiosk.till.cash}/{kiosk.till.credit}: ")
-    text.add("{customers.join(" ")}\n")
-  }
-
-  visits = made.solution.map(visit => "{visit.kiosk}@{visit.slot}")
-  text + "{made.idle_score} to {made.target} by {visits.join(" ")}"
-}
-
-fn fingerprint(first: DayNumber, last: DayNumber) -> Text {
-  var hash = sha256.Sha256.new()
-  for number in first..=last { hash.add("{description(puzzle_for(number))}\n") }
-  codec.hex(hash.digest()[..6])
 }
 
 // Players know puzzles by their numbers. If the next two tests fail, a change to the tables, the
