@@ -73,8 +73,8 @@ The proofs are about the game's rules and its state. They stop at the screen and
 - All that's drawn, including the best score and its stars, and the playback's timing. On each day
   of the first week, every customer is read back off the screen as the day plays out.
 - That a day's number gives the same puzzle from one version to the next. The first 52 weeks
-  and four later ones are pinned, and the compiler checks that inventing a puzzle uses no clock, file
-  or real randomness.
+  and four later ones are pinned, and the compiler checks that inventing a puzzle uses no clock,
+  file or real randomness.
 - That inventing a day's puzzle comes to an end. The proofs about puzzles and your progress assume
   that it does. A target needn't be the best possible score.
 - Starting and quitting.
