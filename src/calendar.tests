@@ -35,6 +35,11 @@ test "any day has a puzzle, whose order carries cash between kiosks" (number: Da
   expect events.any(event => event.outcome is :visited(cash_in) and cash_in > 0)
 }
 
+test "on these rare Mondays too, the target's order goes to both kiosks" {
+  made = puzzle_for(each(2_260_364, 4_625_496, 4_949_057, 5_591_657, 5_599_987, 6_205_305))
+  expect made.solution.map(visit => visit.kiosk).sorted() == [0, 1]
+}
+
 test "the last day that can be numbered has a puzzle" {
   expect puzzle_for(Int.max_value()).target > 0
 }
