@@ -55,6 +55,9 @@ pub fn puzzle_for(number: DayNumber) -> Puzzle uses nothing {
   // From Monday to Saturday the target is to serve everyone, and on Sunday all but three at most.
   claim customer_count(result.town) - result.target <= if number % 7 == 0 { 3 } else { 0 }
 
+  // One shop's surplus is what another needs.
+  claim carries_cash_between_kiosks(result.town, result.solution)
+
   var rng = random.new(number)
   var best = next_draft(weekday_of(number), edit rng)
   for _ in 1..drafts_compared {
@@ -86,6 +89,22 @@ fn delivers_cash(setting: Town, order: [Visit]) -> Bool {
   require setting.allows(order)
 
   play(setting, order).any(event => event.outcome is :visited(cash_in) and cash_in > 0)
+}
+
+// At some point, a kiosk has been given more cash than was collected from it. The bag starts empty,
+// so the rest came from another kiosk.
+fn carries_cash_between_kiosks(setting: Town, order: [Visit]) -> Bool {
+  proved require setting.is_possible(order)
+
+  var gained = List.filled(setting.kiosks.size, 0)
+  for event in play(setting, order) {
+    if event.outcome is :visited(cash_in) {
+      gained[event.kiosk] += cash_in
+      if gained[event.kiosk] > 0 { return true }
+    }
+  }
+
+  false
 }
 
 // Removes all but `kept` of the customers whom this order turns away, so that on most days the goal

@@ -1,5 +1,7 @@
 import /test/fingerprints { description, fingerprint }
 import ./day { served_count, turned_away_count }
+import ./samples { kiosk, order_of, small_town }
+import ./town { Slot }
 
 test "every rhythm covers the day, and no two are alike" {
   expect Keeper.all.all(keeper => keeper.rhythm.size == slot_count)
@@ -23,6 +25,24 @@ test "each day of the week has a target that's well above doing nothing" {
   expect turned_away_count(events) <= weekday_of(number).unlucky
   expect made.target - made.idle_score >= made.town.max_visits
   expect made.town.kiosks.map(kiosk => Int(kiosk.place)).is_sorted()
+}
+
+test "cash that only goes back to the kiosk it came from isn't carried between kiosks" {
+  kiosks = [
+    kiosk("Ebb", :market, [(1, :deposit(4)), (5, :withdraw(4)), (9, :deposit(4))]),
+    kiosk("Flow", :market, [(1, :deposit(2)), (5, :withdraw(3)), (9, :deposit(2))]),
+  ]
+  cases: List<(List<(Size, Slot)>, Bool)> = [
+    ([], false),
+    ([(0, 2), (1, 3)], false),                  // It only collects.
+    ([(0, 2), (0, 6)], false),                  // Ebb gets 4 back.
+    ([(0, 2), (1, 3), (0, 6)], false),          // Flow's 2 stay in the bag.
+    ([(0, 2), (1, 3), (1, 6)], true),           // Flow gives 2, and gets 3.
+    ([(0, 2), (1, 3), (1, 6), (1, 10)], true),  // It still counts once Flow has given 2 more.
+  ]
+  (visits, is_carried) = each(cases)
+  expect carries_cash_between_kiosks(Town { ..small_town(), kiosks }, order_of(visits))
+    == is_carried
 }
 
 // No proof says that inventing a day comes to an end.
