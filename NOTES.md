@@ -17,6 +17,7 @@
 7. The runner is never at a kiosk sooner than the road allows.
 8. I can enter every order that the runner could walk.
 9. A day's best score and stars come from an order that I played on that day.
+10. Every day's target comes from an order that carries cash from one kiosk to another.
 
 ## Other rules
 - A day runs from 08:00 to 18:00. The runner starts at the bus stop with an empty bag, and may end

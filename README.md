@@ -52,6 +52,8 @@ The proofs are about the game's rules and its state. They stop at the screen and
   higher than the score for doing nothing.
 - On every day from Monday to Saturday the target is to serve everyone, and on Sunday all but three
   at most.
+- The target's order carries cash from one kiosk to another. That's checked as each puzzle is
+  invented. The proof is that no puzzle skips the check, and the check itself is only tested.
 - Three stars go to exactly the scores that reach the target, at least two to those that get two
   thirds of the way, and none to those that are no better than doing nothing.
 

@@ -65,10 +65,16 @@ pub fn puzzle_for(number: DayNumber) -> Puzzle uses nothing {
     if draft.target - draft.idle_score > best.target - best.idle_score { best = draft }
   }
 
+  // This is rare. Refusing such drafts any sooner would change the draws, and so the puzzles, of
+  // days on which they weren't the best.
+  while not carries_cash_between_kiosks(best.town, best.solution) {
+    best = next_draft(weekday_of(number), edit rng)
+  }
+
   best
 }
 
-// Draws towns until one has a solution that carries cash between kiosks.
+// Draws towns until one has a solution that delivers some cash.
 fn next_draft(weekday: Weekday, edit rng: Rng) -> Puzzle {
   claim customer_count(result.town) - result.target <= weekday.unlucky
 
