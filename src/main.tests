@@ -26,6 +26,14 @@ test "q quits, and the terminal is put back" {
   expect last_screen().contains("Day 1")
 }
 
+test "Esc and a key that arrives with it both count" {
+  run_as_written()
+  Stdin.after(1s, "\r\r")
+  Stdin.after(2s, "\x1b2")
+  Stdin.after(3s, "q")
+  expect main() == 0 and last_screen().contains("Visit 1: Baraka")
+}
+
 test "Ctrl-C isn't a success" {
   run_as_written()
   Stdin.after(1s, "\x03")
