@@ -34,6 +34,39 @@ test "Esc and a key that arrives with it both count" {
   expect main() == 0 and last_screen().contains("Visit 1: Baraka")
 }
 
+table Press | sent: Str {
+  escape    | "\x1b"
+  enter     | "\r"
+  space     | " "
+  digit     | "1"
+  letter    | "h"
+  help      | "?"
+  tab       | "\t"
+  shift_tab | "\x1b[Z"
+  backspace | "\x7f"
+  delete    | "\x1b[3~"
+  left      | "\x1b[D"
+  right     | "\x1b[C"
+}
+
+test "any two keys that arrive together do what they would one at a time" {
+  run_as_written()
+  set_time_limit(120s)
+  start_playing: List<Press> = [:enter, :digit, :enter]
+  var app = App.new(1), session = ui.Session.new((80, 24)), expected = "", together = ""
+  for press in start_playing + [each(Press.all), each(Press.all)] {
+    session.send_keys(press.sent)
+    frame = session.render((edit provider) => with ui.View = edit provider { view.show(edit app) })
+    expected = frame.text()
+    together.add(press.sent)
+  }
+
+  // This stops before a playback's first step, since no time has passed for the session.
+  Stdin.after(1s, together)
+  Stdin.after(1100ms, "\x03")
+  expect main() == 130 and last_screen() == expected
+}
+
 test "Ctrl-C isn't a success" {
   run_as_written()
   Stdin.after(1s, "\x03")
