@@ -23,10 +23,11 @@ const time_to_stop = 5s
 // Takes over the terminal, runs the view until it ends, and then puts the terminal back.
 fn run_on_screen(edit app: App) -> ui.Ending {
   (ending, received) = terminal.full_screen(time_to_stop, screen => with ScreenIo = screen.io() {
-    // Without the mouse, the terminal's own text selection still works.
+    // Without the mouse, the terminal's own text selection still works. Without Alt, an Esc that
+    // arrives together with the next key is still an Esc.
     ui.run(
       edit app,
-      ui.Options { uses_mouse: false },
+      ui.Options { uses_mouse: false, uses_alt: false },
       (edit draft, edit provider) => with ui.View = edit provider { view.show(edit draft) },
     )
   })
