@@ -22,6 +22,9 @@ const time_to_stop = 5s
 
 // Takes over the terminal, runs the view until it ends, and then puts the terminal back.
 fn run_on_screen(edit app: App) -> ui.Ending {
+  // `full_screen` would only call a pipe or a file invalid.
+  if not Terminal.is_terminal(:input) { fail terminal.NoTerminal {} }
+
   (ending, received) = terminal.full_screen(time_to_stop, screen => with ScreenIo = screen.io() {
     // Without the mouse, the terminal's own text selection still works. Without Alt, an Esc that
     // arrives together with the next key is still an Esc.
