@@ -208,6 +208,13 @@ test "hints give away the target's order, a visit at a time" {
   expect screen.lines()[3].trim() == "?" and screen.lines()[6].trim() == "?"
 }
 
+test "a hint doesn't hide what the runner exchanged there in the last run" {
+  var player = Player.new()
+  player.type_in(order_of([(0, 4)]))
+  expect player.press("\r\r\rx").lines()[3].trim() == "-4"
+  expect player.press("h").lines()[3].trim() == "?-4"
+}
+
 // Adds each visit, and moves it later until it's in its slot.
 fn Player.type_in(edit self, order: [Visit]) {
   for visit in order {
