@@ -5,7 +5,7 @@ import ./game { Game }
 import ./puzzle { Puzzle }
 import ./samples { order_of, small_town }
 import ./story
-import ./town { Slot, Town, Visit }
+import ./town { Slot, Town, Visit, slot_count }
 
 const up = "\x1b[A"
 const down = "\x1b[B"
@@ -302,9 +302,8 @@ fn check_board(screen: Str, setting: Town, events: [Event]) {
     match event.outcome {
       :served(_) => expect below == "{event.till.cash}"
       :turned_away(_) => expect below == "×"
-      :visited(_) => expect board_cell(screen, 2 + 3 * setting.kiosks.size, event.slot)
-          == "@{event.kiosk + 1}"
-        and board_cell(screen, 3 + 3 * setting.kiosks.size, event.slot) == "{event.bag.cash}"
+      :visited(_) =>
+        expect board_cell(screen, 3 + 3 * setting.kiosks.size, event.slot) == "{event.bag.cash}"
     }
   }
 
@@ -312,6 +311,31 @@ fn check_board(screen: Str, setting: Town, events: [Event]) {
   lost = events.count(event => event.outcome is :turned_away(_))
   expect screen.lines()[1].ends_with(": {served} served  {lost} turned away")
   expect screen.lines()[2..6 + 3 * setting.kiosks.size].sum(line => line.count("×")) == lost
+}
+
+// Reads the runner's rows off the board: the route, and above each kiosk's customers, a mark for
+// each visit or hint and the amount of each exchange among the events.
+fn check_visits(screen: Str, setting: Town, events: [Event], order: [Visit], hints: [Visit]) {
+  for Visit { kiosk, slot } in order {
+    expect board_cell(screen, 2 + 3 * setting.kiosks.size, slot) == "@{kiosk + 1}"
+  }
+
+  var expected = Map<Visit, Text>()
+  for visit in hints { expected[visit] = "?" }
+  for visit in order { expected[visit] = "@" }
+  for Event { kiosk, slot, outcome, .. } in events {
+    if outcome is :visited(cash_in) {
+      sign = if cash_in > 0 { "+" } else { "" }
+      expected.get_or_insert(Visit { kiosk, slot }, "").add("{sign}{cash_in}")
+    }
+  }
+
+  for kiosk in 0..setting.kiosks.size {
+    for slot in 0..slot_count {
+      expect board_cell(screen, 1 + 3 * kiosk, slot)
+        == (expected.get(Visit { kiosk, slot }) else "")
+    }
+  }
 }
 
 test "on each day of the week, the clock brings every event to the screen once, in order" {
@@ -332,9 +356,23 @@ test "on each day of the week, the clock brings every event to the screen once, 
     }
 
     check_board(screen, made.town, events[..told.size])
+    check_visits(screen, made.town, events[..told.size], order, [])
   }
 
   expect told == expected and screen.contains("You served")
+}
+
+test "whatever is planned or hinted, the timeline has all of the last run" {
+  var player = Player.on_day(each(1..=7))
+  made = copy player.app.game.puzzle
+  events = day.play(made.town, made.solution)
+  player.type_in(made.solution)
+  _ = player.press("\r\r\r")
+  for key in ["h", "x"].flat_map(key => List.filled(made.solution.size, Text(key))) {
+    screen = player.press(key)
+    check_board(screen, made.town, events)
+    check_visits(screen, made.town, events, player.app.game.plan.order, player.app.game.hints())
+  }
 }
 
 // One long walk from each day, since inventing a puzzle for many short ones would be slow.
@@ -348,9 +386,14 @@ test "on no day of the week do random keys spoil the screen" {
     expect not screen.contains("…") and screen.lines()[23].contains("q quit")
 
     game = player.app.game
-    if not player.app.is_reading_help and game.playback is some(playback) {
-      check_board(screen, game.puzzle.town, game.last_run[..playback.shown])
-      if playback.is_over(game.last_run) { reached_closing = true }
+    if not player.app.is_reading_help {
+      events = game.last_run[..game.playback?.shown else game.last_run.size]
+      hints = if game.playback is none { game.hints() } else { [] }
+      check_board(screen, game.puzzle.town, events)
+      check_visits(screen, game.puzzle.town, events, game.plan.order, hints)
+      if game.playback is some(playback) and playback.is_over(game.last_run) {
+        reached_closing = true
+      }
     }
 
     // Stay on this day, so that its plan grows.
