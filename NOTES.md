@@ -32,7 +32,8 @@
 - An edit moves visits only as far as it must to make room: earlier for ←, and later for any other
   key. If that would push one out of the day, the edit is refused with a reason.
 - A played order counts toward the best score at closing, or as soon as you leave its playback.
-- While you plan, the timeline shows the day as it was last played, at first with no visits.
+- While you plan, the timeline shows the day as it was last played, at first with no visits. So the
+  amount beside a visit's @ or a hint's ? is from that run, and isn't a forecast.
 - Esc counts however soon the next key follows it, so Alt with a letter acts as Esc and that letter.
 - A day's number always gives the same puzzle. Every day is open from the start.
 - Each day keeps its plan, hints and best score until you quit. Nothing is saved.

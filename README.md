@@ -22,7 +22,7 @@ and credit, as far as the bag allows. Serve as many customers as the target to e
 | < > | Swap it with the visit before or after |
 | Tab, Shift-Tab | Select another visit |
 | x, c | Remove the visit, or clear them all |
-| h | Reveal one more visit of the target's order |
+| h | Reveal one more visit of the target's order, marked ? |
 | Enter | Play the day |
 
 While the day plays, Space pauses, ← and → step, Enter skips to closing and Esc goes back to the
@@ -73,7 +73,8 @@ The proofs are about the game's rules and its state. They stop at the screen and
 - Which key makes which edit or step. Targets are typed in for the first four weeks and for
   generated days, and random keys are pressed on every day of the week.
 - All that's drawn, including the best score and its stars, and the playback's timing. On each day
-  of the first week, every customer is read back off the screen as the day plays out.
+  of the first week, every customer and every exchange is read back off the screen, both as the day
+  plays out and while you plan.
 - That a day's number gives the same puzzle from one version to the next. The first 52 weeks
   and four later ones are pinned, and the compiler checks that inventing a puzzle uses no clock,
   file or real randomness.

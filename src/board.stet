@@ -64,7 +64,7 @@ pub fn draw_order(
           styles.runner
         }
 
-        frame.put(column_of(slot), visit_row(kiosk), visit_mark(events, kiosk, slot), visit_style)
+        mark_visit(edit frame, Visit { kiosk, slot }, "@", events, visit_style)
         (cell("@{kiosk + 1}"), visit_style)
       }
     }
@@ -73,21 +73,16 @@ pub fn draw_order(
   }
 }
 
-pub fn draw_hints(edit frame: Frame, hints: [Visit]) {
-  for Visit { kiosk, slot } in hints {
-    frame.put(column_of(slot), visit_row(kiosk), cell("?"), styles.hint)
-  }
+pub fn draw_hints(edit frame: Frame, hints: [Visit], events: [Event]) {
+  for hint in hints { mark_visit(edit frame, hint, "?", events, styles.hint) }
 }
 
-// An @, with what was exchanged if this visit is among the events.
-fn visit_mark(events: [Event], kiosk: Size, slot: Slot) -> Text {
-  for event in events {
-    if event.kiosk == kiosk and event.slot == slot and event.outcome is :visited(cash_in) {
-      return cell("@{signed(cash_in)}")
-    }
-  }
-
-  cell("@")
+// Puts a mark on the kiosk's row, with what was exchanged if this visit is among the events.
+fn mark_visit(edit frame: Frame, visit: Visit, mark: Str, events: [Event], style: Style) {
+  // A visit comes before the customer who shares its slot.
+  first = events.first_where(event => event.kiosk == visit.kiosk and event.slot == visit.slot)
+  exchanged = if first?.outcome is some(:visited(cash_in)) { signed(cash_in) } else { "" }
+  frame.put(column_of(visit.slot), visit_row(visit.kiosk), cell(mark + exchanged), style)
 }
 
 fn slots_reached(now: Slot?) -> Size {

@@ -33,7 +33,7 @@ pub fn show(edit game: Game) {
   widgets.status_row(setting, game.plan.order, game.last_run, none)
   ui.canvas(height: :fixed(board.height(setting)), (edit frame) => {
     board.draw(edit frame, setting, game.last_run)
-    board.draw_hints(edit frame, game.hints())
+    board.draw_hints(edit frame, game.hints(), game.last_run)
     board.draw_order(
       edit frame,
       setting,
