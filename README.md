@@ -62,10 +62,11 @@ The proofs are about the game's rules and its state. They stop at the screen and
   nothing to act on, no visits are left, or a visit would be pushed out of the day. Your plan is
   then left as it was.
 - Every order that the runner could walk can be entered, by adding visits and moving them later.
-- The playback steps through every event once, in order, and each step can be taken back. It's
-  always of the plan that you have now.
-- A day's best score is the highest of the orders that you played and saw the score of. It has three
-  stars just when one of those reached the target.
+- The playback starts at opening time, steps through every event once, in order, and each step can
+  be taken back. It's always of the plan that you have now, and starting it leaves that plan alone.
+- Every playback is scored once it reaches closing or you leave it, and a day's best score is the
+  highest of those. It has three stars just when one of them reached the target.
+- Each hint is the next visit of the target's order, and changes neither your plan nor your score.
 - No key puts one day's progress under another's number. Changing days keeps each day's plan, hints
   and scores.
 

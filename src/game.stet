@@ -14,10 +14,10 @@ pub type Game {
   pub readonly last_run: List<Event>,
   // This is none while the player is planning.
   pub readonly playback: Playback? = none,
-  // The best score of a day whose end the player has seen.
+  // The best score of a playback that reached closing, or that the player left.
   pub readonly best: Size? = none,
   hints_asked: Size = 0,
-  // The plans that the player has played on this puzzle, and has seen the score of.
+  // The plans of those playbacks, in order.
   pub readonly scored: ProofOnly<List<Plan>> = proof_only([]),
 }
   // Whatever keys are pressed, the runner could walk the player's order.
@@ -34,6 +34,11 @@ pub type Game {
     none => @scored.is_empty()
     some(best) => (every tried in @scored { served_count(play(@puzzle.town, tried.order)) <= best })
       and any tried in @scored { served_count(play(@puzzle.town, tried.order)) == best }
+  }
+  // No playback ends unscored, so the score that's then on the screen has been counted.
+  claim match @playback {
+    some(playback) => if playback.is_over(@last_run) { @scored.last() == @plan }
+    none => @last_run == play(@puzzle.town, (@scored.last() else Plan.empty()).order)
   }
   // An order is only scored while it's being played, and none is ever forgotten.
   claim every method {
@@ -69,7 +74,10 @@ pub fn Game.edit_plan(edit self, change: Edit) {
 
 pub fn Game.start_day(edit self) {
   // The player's order is played just as the target's was.
-  claim @last_run == play(@puzzle.town, @plan.order)
+  claim @last_run == play(@puzzle.town, @plan.order) and @plan == old @plan
+
+  // The playback runs from opening time, with nothing passed over.
+  claim @playback == Playback { shown: 0, now: 0, is_paused: false }
 
   @refusal = none
   @last_run = play(@puzzle.town, @plan.order)
@@ -90,7 +98,7 @@ pub fn Game.set_playback(edit self, next: Playback?) {
 
   @playback = next
   if next is some(playback) and not playback.is_over(@last_run) { return }
-  @best = max(@best else 0, @score())
+  @best = max(@best else 0, served_count(@last_run))
   @scored = proof_only(@scored + [@plan])
 }
 
@@ -112,6 +120,10 @@ pub fn Game.score(self) -> Size { served_count(@last_run) }
 pub fn Game.hints(self) -> [Visit] { @puzzle.solution[..@hints_asked] }
 
 pub fn Game.ask_for_hint(edit self) {
+  // It gives away the next visit, if there's one left, and costs the player nothing.
+  claim @hints() == @puzzle.solution.first_items((old self).hints().size + 1)
+  claim @plan == old @plan and @scored == old @scored
+
   @refusal = none
   if @hints_asked < @puzzle.solution.size { @hints_asked += 1 }
 }
