@@ -67,12 +67,12 @@ The proofs are about the game's rules and its state. They stop at the screen and
 - Every playback is scored once it reaches closing or you leave it, and a day's best score is the
   highest of those. It has three stars just when one of them reached the target.
 - Each hint is the next visit of the target's order, and changes neither your plan nor your score.
-- No key puts one day's progress under another's number. Changing days keeps each day's plan, hints
-  and scores.
+- No key puts one day's progress under another's number, or takes away a score or a hint on any day.
+- Changing days goes to the next or the previous one, and keeps each day's plan too.
 
 ## What's only tested
-- Which key makes which edit or step. Targets are typed in for the first four weeks and for
-  generated days, and random keys are pressed on every day of the week.
+- Which key makes which edit, step or change of day. Targets are typed in for the first four weeks
+  and for generated days, and random keys are pressed on every day of the week.
 - All that's drawn, including the best score and its stars, and the playback's timing. On each day
   of the first week, every customer and every exchange is read back off the screen, both as the day
   plays out and while you plan.
@@ -80,7 +80,7 @@ The proofs are about the game's rules and its state. They stop at the screen and
   and four later ones are pinned, and the compiler checks that inventing a puzzle uses no clock,
   file or real randomness.
 - That inventing a day's puzzle comes to an end. The proofs about puzzles and your progress assume
-  that it does. A target needn't be the best possible score.
+  that it does. A target needn't be the best possible score, and a few Sundays' can be beaten.
 - Starting and quitting.
 
 Indexes and sums that aren't proved safe, most of them in drawing and in inventing a puzzle, are

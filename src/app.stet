@@ -9,6 +9,15 @@ pub type App {
   other_days: Map<DayNumber, Game> = Map(),
 }
 
+// Every day that had been opened still has the hints and the scores that it had.
+pub spec fn App.keeps_scores_of(self, earlier: App) -> Bool {
+  every number: DayNumber {
+    if earlier.game_on(number) is some(was) {
+      @game_on(number) is some(now) and now.keeps_scores_of(was)
+    }
+  }
+}
+
 // Every day that had been opened still has its plan, its hints and its scores.
 pub spec fn App.keeps_progress_of(self, earlier: App) -> Bool {
   every number: DayNumber {
@@ -40,12 +49,14 @@ pub fn App.new(number: DayNumber) -> App {
 fn new_game(number: DayNumber) -> Game { Game.new(calendar.puzzle_for(number)) }
 
 pub fn App.next_day(edit self) {
+  claim @number == min(old @number + 1, Int.max_value())
   claim @keeps_progress_of(old self)
 
   if @number.checked_add(1) is some(next) { @go_to(next) }
 }
 
 pub fn App.previous_day(edit self) {
+  claim @number == max(old @number - 1, 1)
   claim @keeps_progress_of(old self)
 
   if @number > 1 { @go_to(@number - 1) }

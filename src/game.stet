@@ -48,6 +48,11 @@ pub type Game {
   }
   claim @hints_asked <= @puzzle.solution.size
 
+// It has every score and every hint that it had, and maybe more.
+pub spec fn Game.keeps_scores_of(self, earlier: Game) -> Bool {
+  earlier.scored.is_prefix_of(@scored) and earlier.hints().size <= @hints().size
+}
+
 pub fn Game.new(puzzle: Puzzle) -> Game {
   claim result.puzzle == puzzle and result.best is none
 

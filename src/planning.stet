@@ -28,6 +28,7 @@ const edit_keys: List<(Key, Edit)> = [
 
 pub fn show(edit game: Game) {
   proved require game.playback is none
+  claim game.puzzle == old game.puzzle and game.keeps_scores_of(old game)
 
   setting = game.puzzle.town
   widgets.status_row(setting, game.plan.order, game.last_run, none)

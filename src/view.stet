@@ -18,6 +18,7 @@ const closing_keys: List<Key> = [:enter, :escape, :char(' '), :char('?')]
 // This runs again after every key or timer, so the state changes only inside a handler.
 pub fn show(edit app: App) {
   claim if (old app).has_own_puzzles() { app.has_own_puzzles() }
+  claim app.keeps_scores_of(old app)
 
   ui.with_size((columns, rows) => {
     if columns < board.width or rows < screen_rows {
@@ -35,6 +36,7 @@ pub fn show(edit app: App) {
 
 fn game_screen(edit app: App) {
   claim if (old app).has_own_puzzles() { app.has_own_puzzles() }
+  claim app.keeps_scores_of(old app)
 
   title_bar(app)
   if app.is_reading_help {
