@@ -4,7 +4,10 @@
 - The spec doesn't say who decides how much changes hands at a visit. Here the player chooses only
   where and when, and the runner evens out the kiosk's cash and credit as far as the bag allows.
 - It limits the runner's cash, but says nothing of the runner's credit. Here that never runs out.
-- It doesn't say that a target is the best possible. Here a target can be reached, and may be beaten.
+- It doesn't say that a target is the best possible. Here a target can be reached, and may be
+  beaten, as on about one Sunday in sixty from day 140 on. A full search would change those puzzles.
+- It doesn't say that progress is kept. Here q quits at once, and nothing is saved.
+- It doesn't say that a day must be watched. Here leaving a playback early still scores the order.
 
 ## Rules that must always hold
 1. No exchange, with a customer or with the runner, changes a kiosk's combined cash and credit.
@@ -31,9 +34,8 @@
   cost no stars.
 - An edit moves visits only as far as it must to make room: earlier for ←, and later for any other
   key. If that would push one out of the day, the edit is refused with a reason.
-- A played order counts toward the best score at closing, or as soon as you leave its playback.
 - While you plan, the timeline shows the day as it was last played, at first with no visits. So the
   amount beside a visit's @ or a hint's ? is from that run, and isn't a forecast.
 - Esc counts however soon the next key follows it, so Alt with a letter acts as Esc and that letter.
 - A day's number always gives the same puzzle. Every day is open from the start.
-- Each day keeps its plan, hints and best score until you quit. Nothing is saved.
+- Each day keeps its plan, hints and best score until you quit.
