@@ -81,7 +81,7 @@ The proofs are about the game's rules and its state. They stop at the screen and
   file or real randomness.
 - That inventing a day's puzzle comes to an end. The proofs about puzzles and your progress assume
   that it does. A target needn't be the best possible score, and a few Sundays' can be beaten.
-- Starting and quitting.
+- Starting and quitting, and that two keys that arrive together both count.
 
 Indexes and sums that aren't proved safe, most of them in drawing and in inventing a puzzle, are
 checked as the game runs.
