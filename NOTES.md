@@ -1,13 +1,7 @@
 # Notes
 
 ## Open questions about the spec
-- The spec doesn't say who decides how much changes hands at a visit. Here the player chooses only
-  where and when, and the runner evens out the kiosk's cash and credit as far as the bag allows.
-- It limits the runner's cash, but says nothing of the runner's credit. Here that never runs out.
-- It doesn't say that a target is the best possible. Here a target can be reached, and may be
-  beaten, as on about one Sunday in sixty from day 140 on. A full search would change those puzzles.
-- It doesn't say that progress is kept. Here q quits at once, and nothing is saved.
-- It doesn't say that a day must be watched. Here leaving a playback early still scores the order.
+None.
 
 ## Rules that must always hold
 1. No exchange, with a customer or with the runner, changes a kiosk's combined cash and credit.
@@ -21,8 +15,17 @@
 8. I can enter every order that the runner could walk.
 9. A day's best score and stars come from an order that I played on that day.
 10. Every day's target comes from an order that carries cash from one kiosk to another.
+11. Starting again gives me every day's plan, hints, best score and mark as last saved. No crash,
+    full disk or second game damages them.
+12. Every score and star that I see is what an order really earns on that day, whatever the file says.
+13. A day is marked unaided only if I reached its target before asking for any of its hints.
 
 ## Other rules
+- The player chooses only where and when to visit. The runner decides the amounts, by evening out
+  the kiosk's cash and credit as far as the bag allows.
+- The runner's credit never runs out.
+- A target may be beaten, as on about one Sunday in sixty from day 140 on.
+- A playback that's left early is scored, whether by Esc, a change of day, w, q or a signal.
 - A day runs from 08:00 to 18:00. The runner starts at the bus stop with an empty bag, and may end
   anywhere with cash still in it.
 - A visit takes half an hour, and comes just before that half hour's customer. The bus stop is half
@@ -38,4 +41,14 @@
   amount beside a visit's @ or a hint's ? is from that run, and isn't a forecast.
 - Esc counts however soon the next key follows it, so Alt with a letter acts as Esc and that letter.
 - A day's number always gives the same puzzle. Every day is open from the start.
-- Each day keeps its plan, hints and best score until you quit.
+- On a tie, the earlier order stays the best. With no score yet, b is refused with a reason.
+- Later hints don't remove the unaided mark. In the week, it's shown in place of their number.
+- Looking at a week changes no progress. Its selection stops at Monday and Sunday, and at the first
+  and last weeks.
+- A change is in the file by the time the screen shows it. A playback is saved with its score as it
+  starts, so even one that's killed outright counts.
+- The game resumes on the open day's planning screen, with the last visit selected and the last run
+  on the timeline. The help opens by itself only when there's no file yet.
+- After a failed save, the next try is at the next change or on quitting. If that last try fails,
+  the game says why. q then exits with 1, and Ctrl-C or a signal exits as it always does.
+- With 2,000 days kept, starting and each key take under a second.
