@@ -23,6 +23,7 @@ and credit, as far as the bag allows. Serve as many customers as the target to e
 | Tab, Shift-Tab | Select another visit |
 | x, c | Remove the visit, or clear them all |
 | h | Reveal one more visit of the target's order, marked ? |
+| b | Replace the plan with the order that earned your best score |
 | Enter | Play the day |
 
 While the day plays, Space pauses, ← and → step, Enter skips to closing and Esc goes back to the

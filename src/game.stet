@@ -5,6 +5,8 @@ import ./playback { Playback }
 import ./puzzle { Puzzle, max_stars }
 import ./town { Visit }
 
+pub data Best { order: List<Visit>, score: Size }
+
 pub type Game {
   pub readonly puzzle: Puzzle,
   pub readonly plan: Plan = Plan.empty(),
@@ -14,8 +16,8 @@ pub type Game {
   pub readonly last_run: List<Event>,
   // This is none while the player is planning.
   pub readonly playback: Playback? = none,
-  // The best score of a playback that reached closing, or that the player left.
-  pub readonly best: Size? = none,
+  // The best of the playbacks that reached closing, or that the player left.
+  pub readonly best: Best? = none,
   hints_asked: Size = 0,
   // The plans of those playbacks, in order.
   pub readonly scored: ProofOnly<List<Plan>> = proof_only([]),
@@ -32,8 +34,14 @@ pub type Game {
   claim every tried in @scored { @puzzle.town.is_possible(tried.order) }
   claim match @best {
     none => @scored.is_empty()
-    some(best) => (every tried in @scored { served_count(play(@puzzle.town, tried.order)) <= best })
-      and any tried in @scored { served_count(play(@puzzle.town, tried.order)) == best }
+    some(best) => @puzzle.town.is_possible(best.order)
+      and best.score == served_count(play(@puzzle.town, best.order))
+      and (every tried in @scored { served_count(play(@puzzle.town, tried.order)) <= best.score })
+      and any tried in @scored { tried.order == best.order }
+  }
+  // Only a higher score replaces the best order, so on a tie the earlier one stays.
+  claim every method {
+    if old @best is some(was) { @best is some(now) and (now == was or now.score > was.score) }
   }
   // No playback ends unscored, so the score that's then on the screen has been counted.
   claim match @playback {
@@ -77,6 +85,23 @@ pub fn Game.edit_plan(edit self, change: Edit) {
   }
 }
 
+pub fn Game.recall_best(edit self) {
+  proved require @playback is none
+  claim @playback is none and @scored == old @scored and @hints() == (old self).hints()
+  claim if @best is some(best) {
+    @plan.order == best.order and @plan.selected_visit() == best.order.last() and @refusal is none
+  } else {
+    @plan == old @plan and @refusal == :nothing_scored
+  }
+
+  if @best is some(best) {
+    @plan = Plan.of(best.order)
+    @refusal = none
+  } else {
+    @refusal = :nothing_scored
+  }
+}
+
 pub fn Game.start_day(edit self) {
   // The player's order is played just as the target's was.
   claim @last_run == play(@puzzle.town, @plan.order) and @plan == old @plan
@@ -103,7 +128,11 @@ pub fn Game.set_playback(edit self, next: Playback?) {
 
   @playback = next
   if next is some(playback) and not playback.is_over(@last_run) { return }
-  @best = max(@best else 0, served_count(@last_run))
+  score = @score()
+  if not (@best is some(best) and best.score >= score) {
+    @best = Best { order: @plan.order, score }
+  }
+
   @scored = proof_only(@scored + [@plan])
 }
 
@@ -114,9 +143,9 @@ pub fn Game.stars(self) -> Size? {
     served_count(play(@puzzle.town, tried.order)) >= @puzzle.target
   }
 
-  claim if @best is some(best) { result == @puzzle.stars(best) }
+  claim if @best is some(best) { result == @puzzle.stars(best.score) }
 
-  @puzzle.stars(try @best)
+  @puzzle.stars(try @best?.score)
 }
 
 pub fn Game.score(self) -> Size { served_count(@last_run) }

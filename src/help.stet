@@ -31,7 +31,7 @@ pub fn show() {
 
   ui.column(padding: (1, 1), () => {
     ui.text(
-      "The timeline shows the day as it last went. Change your plan, and play the day again as often as you like."
+      "The timeline shows the day as it last went. Change your plan, and play the day again as often as you like. Press b to bring back your best order."
     )
   })
 

@@ -24,6 +24,7 @@ pub table Refusal  | message: Str {
   nothing_to_swap  | "There's no visit on that side to swap with."
   before_opening   | "The runner can't get there any sooner."
   after_closing    | "The runner couldn't finish before closing time."
+  nothing_scored   | "There's no best order yet. Press Enter to play the day."
 }
 
 // Edits act on the `selected` visit. It's 0 if there are none.
@@ -31,6 +32,12 @@ pub type Plan { pub readonly order: List<Visit> = [], pub readonly selected: Siz
   claim @selected < max(@order.size, 1)
 
 pub fn Plan.empty() -> Plan { Plan {} }
+
+pub fn Plan.of(order: [Visit]) -> Plan {
+  claim result.order == order and result.selected_visit() == order.last()
+
+  Plan { order, selected: max(order.size - 1, 0) }
+}
 
 pub fn Plan.selected_visit(self) -> Visit? { @order.get(@selected) }
 

@@ -59,7 +59,8 @@ pub fn show(edit game: Game) {
   widgets.key_row([
     ("Enter", "play the day"),
     ("h", "hint"),
-    ("n/p", "next or previous day"),
+    ("b", "best"),
+    ("n/p", "change day"),
     ("?", "help"),
     ("q", "quit"),
   ])
@@ -71,6 +72,7 @@ pub fn show(edit game: Game) {
   if ui.is_pressed(:tab, mods: :shift) { game.edit_plan(:select_previous) }
   if ui.is_pressed(:enter) { game.start_day() }
   if ui.is_pressed(:char('h')) { game.ask_for_hint() }
+  if ui.is_pressed(:char('b')) { game.recall_best() }
 }
 
 fn advice(game: Game) {

@@ -73,7 +73,7 @@ fn title_bar(app: App) {
       width: :fill,
     )
     if app.game.best is some(best) and app.game.stars() is some(stars) {
-      ui.label(" {widgets.stars_text(stars)} Best {best} ", style: styles.award)
+      ui.label(" {widgets.stars_text(stars)} Best {best.score} ", style: styles.award)
     }
 
     ui.label(" Target {app.game.puzzle.target} ", style: styles.strong)

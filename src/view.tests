@@ -155,6 +155,33 @@ test "the title bar has the stars that the best score earns" {
   expect player.press("\r\r").lines()[0].contains(award)
 }
 
+// Replaces the plan with these visits, plays it to closing, and goes back to planning.
+fn Player.play(edit self, visits: [(Size, Slot)]) -> Text {
+  _ = @press("c")
+  @type_in(order_of(visits))
+  @press("\r\r\r")
+}
+
+test "b brings back the best order, which on a tie is the earlier one" {
+  var player = Player.on_day(1)
+  _ = player.play([(0, 4)])
+  _ = player.play([(0, 4), (1, 14)])
+  _ = player.play([(0, 4), (1, 13)])
+  expect player.play([]).contains("b best")
+  screen = player.press("xb")
+  expect player.app.game.plan.order == order_of([(0, 4), (1, 14)])
+  expect screen.contains("Visit 2: Baraka at 15:00") and screen.contains("Last run: 7 served")
+  expect not screen.contains("no visits yet")
+}
+
+test "b is refused until there's a score, even one for no visits" {
+  var player = Player.on_day(1)
+  screen = player.press("1b")
+  expect screen.contains("no best order yet") and screen.contains("Visit 1: Amina at 08:30")
+  _ = player.play([])
+  expect player.press("1b").contains("Runner 0 of 2")
+}
+
 test "each day keeps its plan and its best score" {
   var player = Player.new()
   first = player.press("1{right}{right}\r\r\r")
