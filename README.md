@@ -13,6 +13,7 @@ It needs 80 columns and 24 rows. The puzzles grow from Monday to Sunday, and eac
 A customer marked + deposits cash, and one marked - withdraws it. Below them is the kiosk's cash,
 or a × where someone was turned away. At a visit, marked @, the runner evens out the kiosk's cash
 and credit, as far as the bag allows. Serve as many customers as the target to earn three stars.
+Hints cost no stars, but if you reach the target before asking for any, the day is marked "unaided".
 
 | Key | While planning |
 |-|-|

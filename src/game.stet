@@ -18,9 +18,11 @@ pub type Game {
   pub readonly playback: Playback? = none,
   // The best of the playbacks that reached closing, or that the player left.
   pub readonly best: Best? = none,
-  hints_asked: Size = 0,
   // The plans of those playbacks, in order.
   pub readonly scored: ProofOnly<List<Plan>> = proof_only([]),
+  hints_asked: Size = 0,
+  // The player reached the target before asking for any hint.
+  pub readonly is_unaided: Bool = false,
 }
   // Whatever keys are pressed, the runner could walk the player's order.
   claim @puzzle.town.is_possible(@plan.order)
@@ -55,10 +57,15 @@ pub type Game {
         or (old @playback is not none and @scored == old @scored + [old @plan]))
   }
   claim @hints_asked <= @puzzle.solution.size
+  claim if @is_unaided { @best is some(best) and best.score >= @puzzle.target }
 
-// It has every score and every hint that it had, and maybe more.
+// It has every score, hint and mark that it had, and maybe more. But once a hint has been asked
+// for, it's too late to gain the mark.
 pub spec fn Game.keeps_scores_of(self, earlier: Game) -> Bool {
-  earlier.scored.is_prefix_of(@scored) and earlier.hints().size <= @hints().size
+  earlier.scored.is_prefix_of(@scored)
+    and earlier.hints().size <= @hints().size
+    and (if earlier.is_unaided { @is_unaided })
+    and (if earlier.hints().size > 0 { @is_unaided == earlier.is_unaided })
 }
 
 pub fn Game.new(puzzle: Puzzle) -> Game {
@@ -121,9 +128,10 @@ pub fn Game.set_playback(edit self, next: Playback?) {
   proved require if next is some(playback) { playback.fits(@last_run) }
   claim @playback == next and @plan == old @plan and @hints() == (old self).hints()
   claim if next is some(playback) and not playback.is_over(@last_run) {
-    @scored == old @scored
+    @scored == old @scored and @is_unaided == old @is_unaided
   } else {
     @scored == old @scored + [@plan]
+      and @is_unaided == (old @is_unaided or (@score() >= @puzzle.target and @hints().is_empty()))
   }
 
   @playback = next
@@ -133,6 +141,7 @@ pub fn Game.set_playback(edit self, next: Playback?) {
     @best = Best { order: @plan.order, score }
   }
 
+  if score >= @puzzle.target and @hints_asked == 0 { @is_unaided = true }
   @scored = proof_only(@scored + [@plan])
 }
 
@@ -156,7 +165,7 @@ pub fn Game.hints(self) -> [Visit] { @puzzle.solution[..@hints_asked] }
 pub fn Game.ask_for_hint(edit self) {
   // It gives away the next visit, if there's one left, and costs the player nothing.
   claim @hints() == @puzzle.solution.first_items((old self).hints().size + 1)
-  claim @plan == old @plan and @scored == old @scored
+  claim @plan == old @plan and @scored == old @scored and @is_unaided == old @is_unaided
 
   @refusal = none
   if @hints_asked < @puzzle.solution.size { @hints_asked += 1 }

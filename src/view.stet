@@ -60,9 +60,10 @@ fn game_screen(edit app: App) {
 
 fn title_bar(app: App) {
   day_title = "Day {app.number}: {calendar.weekday_of(app.number).title}"
+  mark = if app.game.is_unaided { "unaided " } else { "" }
 
   // The game's name gives way to a day with a very long number.
-  is_crowded = game_name.size + day_title.size > board.width - scores_width
+  is_crowded = game_name.size + day_title.size > board.width - scores_width - mark.size
   ui.row(() => {
     ui.styled_text(
       runs: [
@@ -73,7 +74,7 @@ fn title_bar(app: App) {
       width: :fill,
     )
     if app.game.best is some(best) and app.game.stars() is some(stars) {
-      ui.label(" {widgets.stars_text(stars)} Best {best.score} ", style: styles.award)
+      ui.label(" {widgets.stars_text(stars)} Best {best.score} {mark}", style: styles.award)
     }
 
     ui.label(" Target {app.game.puzzle.target} ", style: styles.strong)

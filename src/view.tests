@@ -182,6 +182,29 @@ test "b is refused until there's a score, even one for no visits" {
   expect player.press("1b").contains("Runner 0 of 2")
 }
 
+test "a target that's reached before any hint is marked unaided, and stays so" {
+  var player = Player.on_day(1)
+  expect not player.play([(0, 4), (1, 15)]).contains("unaided")
+  expect player.play([(0, 4), (1, 14)]).contains("★★★ Best 12 unaided")
+  expect player.press("hc\r\r").contains("★★★ Best 12 unaided")
+  expect not player.press("n").contains("unaided")
+}
+
+test "a target that's first reached after a hint isn't marked" {
+  var player = Player.on_day(1)
+  _ = player.play([(0, 4), (1, 15)])
+  _ = player.press("h")
+  screen = player.play([(0, 4), (1, 14)])
+  expect screen.contains("★★★ Best 12") and not screen.contains("unaided")
+}
+
+test "the title bar has room for the mark beside any day's number" {
+  var player = Player.on_day(each(1, 10_004, 1_003_498_753_088, Int.max_value()))
+  player.type_in(copy player.app.game.puzzle.solution)
+  title = player.press("\r\r").lines()[0]
+  expect title.contains("unaided") and not title.contains("…")
+}
+
 test "each day keeps its plan and its best score" {
   var player = Player.new()
   first = player.press("1{right}{right}\r\r\r")
