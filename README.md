@@ -28,7 +28,10 @@ Hints cost no stars, but if you reach the target before asking for any, the day 
 | Enter | Play the day |
 
 While the day plays, Space pauses, ← and → step, Enter skips to closing and Esc goes back to the
-plan. On either screen, n and p change the day, ? explains the game and q quits.
+plan. On either screen, n and p change the day, w shows the week, ? explains the game and q quits.
+
+In the week, ↑ and ↓ select a day, ← and → change the week, Enter opens the selected day and Esc
+goes back to the plan.
 
 To solve day 1, collect from Amina at 10:00 and deliver to Baraka at 15:00.
 

@@ -1,11 +1,13 @@
 // Which day is being played, and the progress on the others.
-import ./calendar { DayNumber }
+import ./calendar { DayNumber, days_per_week, monday_of }
 import ./game { Game }
 
 pub type App {
   pub readonly number: DayNumber,
   pub game: Game,
   pub is_reading_help: Bool = true,
+  // The day that's selected, while a week is on the screen.
+  pub readonly selected_day: DayNumber? = none,
   other_days: Map<DayNumber, Game> = Map(),
 }
 
@@ -25,12 +27,13 @@ pub spec fn App.keeps_progress_of(self, earlier: App) -> Bool {
       @game_on(number) is some(now)
         and now.plan == was.plan
         and now.hints() == was.hints()
-        and was.scored.is_prefix_of(now.scored)
+        and now.keeps_scores_of(was)
     }
   }
 }
 
-spec fn App.game_on(self, number: DayNumber) -> Game? {
+// Returns none unless the day has been opened, or its week has been shown.
+pub fn App.game_on(self, number: DayNumber) -> read Game? {
   if number == @number { @game } else { @other_days.get(number) }
 }
 
@@ -62,6 +65,28 @@ pub fn App.previous_day(edit self) {
   if @number > 1 { @go_to(@number - 1) }
 }
 
+// Shows the week that has this day in it.
+pub fn App.select_day(edit self, selected: DayNumber) {
+  claim @selected_day == selected and @number == old @number and @game.playback is none
+  claim @keeps_progress_of(old self)
+  claim if (old self).has_own_puzzles() { @has_own_puzzles() }
+
+  @game.leave_playback()
+  for weekday in 0..days_per_week {
+    number = monday_of(selected) + weekday
+    if @game_on(number) is none { @other_days[number] = new_game(number) }
+  }
+
+  @selected_day = selected
+}
+
+pub fn App.leave_week(edit self, opened: DayNumber) {
+  claim @selected_day is none and @number == opened and @keeps_progress_of(old self)
+
+  @selected_day = none
+  if opened != @number { @go_to(opened) }
+}
+
 fn App.go_to(edit self, number: DayNumber) {
   proved require number != @number
   claim @number == number and @keeps_progress_of(old self)
@@ -75,7 +100,7 @@ fn App.go_to(edit self, number: DayNumber) {
       or @other_days.get(other) == (old @other_days).get(other)
   }
 
-  if @game.playback is not none { @game.set_playback(none) }
+  @game.leave_playback()
   opened = @other_days.swap_remove(number) else new_game(number)
   @other_days[@number] = replace(edit @game, opened)
   @number = number

@@ -42,12 +42,16 @@ table keepers(weekday: Weekday) -> List<Keeper> {
   :sunday    => [:juma, :zuri, :otieno, :neema]
 }
 
+pub const days_per_week = Weekday.all.size
+
 const till_total = 16
 const rush_chance = 0.8
 const quiet_chance = 0.25
 const drafts_compared = 4
 
 pub fn weekday_of(number: DayNumber) -> Weekday { Weekday.all[(number - 1) % Weekday.all.size] }
+
+pub fn monday_of(number: DayNumber) -> DayNumber { number - (number - 1) % days_per_week }
 
 // Of several drafts, this returns the one in which the runner matters most.
 // It may use no port, so no clock, file or real randomness can change the puzzle.

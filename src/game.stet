@@ -145,6 +145,10 @@ pub fn Game.set_playback(edit self, next: Playback?) {
   @scored = proof_only(@scored + [@plan])
 }
 
+pub fn Game.leave_playback(edit self) {
+  if @playback is not none { @set_playback(none) }
+}
+
 // The stars for the best score, or none if there isn't one yet.
 pub fn Game.stars(self) -> Size? {
   claim (result is none) == @scored.is_empty()

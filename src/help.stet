@@ -31,10 +31,11 @@ pub fn show() {
 
   ui.column(padding: (1, 1), () => {
     ui.text(
-      "The timeline shows the day as it last went. Change your plan, and play the day again as often as you like. Press b to bring back your best order."
+      "The timeline shows the day as it last went. Change your plan, and play the day again as often as you like."
     )
   })
 
+  ui.label(" Press b to bring back your best order, and w to see your week.")
   ui.spacer()
   widgets.key_row([("Enter", "go to the puzzle"), ("q", "quit")])
 }

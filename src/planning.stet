@@ -61,6 +61,7 @@ pub fn show(edit game: Game) {
     ("h", "hint"),
     ("b", "best"),
     ("n/p", "change day"),
+    ("w", "week"),
     ("?", "help"),
     ("q", "quit"),
   ])

@@ -8,6 +8,7 @@ import ./help
 import ./planning
 import ./styles
 import ./watching
+import ./week
 import ./widgets
 
 const screen_rows = 24
@@ -38,6 +39,14 @@ fn game_screen(edit app: App) {
   claim if (old app).has_own_puzzles() { app.has_own_puzzles() }
   claim app.keeps_scores_of(old app)
 
+  if app.selected_day is some(selected) {
+    ui.styled_text([
+      Run { text: game_name, style: styles.runner },
+      Run { text: week.heading(app, selected) },
+    ])
+    return week.show(edit app, selected)
+  }
+
   title_bar(app)
   if app.is_reading_help {
     help.show()
@@ -55,6 +64,7 @@ fn game_screen(edit app: App) {
 
   if ui.is_pressed(:char('n')) { app.next_day() }
   if ui.is_pressed(:char('p')) { app.previous_day() }
+  if ui.is_pressed(:char('w')) { app.select_day(app.number) }
   if ui.is_pressed(:char('?')) { app.is_reading_help = true }
 }
 
@@ -73,9 +83,7 @@ fn title_bar(app: App) {
       wraps: false,
       width: :fill,
     )
-    if app.game.best is some(best) and app.game.stars() is some(stars) {
-      ui.label(" {widgets.stars_text(stars)} Best {best.score} {mark}", style: styles.award)
-    }
+    if widgets.best_text(app.game) is some(best) { ui.label(" {best} {mark}", style: styles.award) }
 
     ui.label(" Target {app.game.puzzle.target} ", style: styles.strong)
   })

@@ -198,11 +198,12 @@ test "a target that's first reached after a hint isn't marked" {
   expect screen.contains("★★★ Best 12") and not screen.contains("unaided")
 }
 
-test "the title bar has room for the mark beside any day's number" {
+test "the title bar and the week have room for the mark beside any day's number" {
   var player = Player.on_day(each(1, 10_004, 1_003_498_753_088, Int.max_value()))
   player.type_in(copy player.app.game.puzzle.solution)
   title = player.press("\r\r").lines()[0]
   expect title.contains("unaided") and not title.contains("…")
+  expect selected_row(player.press("w")).ends_with("unaided")
 }
 
 test "each day keeps its plan and its best score" {
@@ -240,11 +241,79 @@ test "there's no day after the last that can be numbered" {
   expect player.app.number == Int.max_value()
 }
 
+// Returns the rows of a week, with single spaces between their words.
+fn week_rows(screen: Str) -> List<Text> {
+  screen.lines().filter(line => line.contains("Target")).map(line => line.words().list().join(" "))
+}
+
+fn selected_row(screen: Str) -> Text {
+  [row] = week_rows(screen).filter(line => line.starts_with(">")) else panic("not one selection")
+  row
+}
+
+test "the week has each day's target, score, and mark or hints" {
+  var player = Player.on_day(1)
+  _ = player.play([(0, 4), (1, 14)])
+  _ = player.press("hnh")
+  _ = player.play([(0, 6), (1, 8), (0, 10)])
+  _ = player.press("nhhn")
+  _ = player.play([])
+  screen = player.press("w")
+  expect screen.lines()[0].ends_with("Week 1: 6 of 21 stars")
+  expect week_rows(screen) == [
+    "Day 1: Monday, first errand Target 12 ★★★ Best 12 unaided",
+    "Day 2: Tuesday, early bus Target 22 ★★★ Best 22 1 hint",
+    "Day 3: Wednesday, new faces Target 28 not played 2 hints",
+    "> Day 4: Thursday, small bag Target 28 ☆☆☆ Best {player.app.game.puzzle.idle_score}",
+    "Day 5: Friday, payday Target 40 not played",
+    "Day 6: Saturday, market day Target 35 not played",
+    "Day 7: Sunday, hard choices Target 36 not played",
+  ]
+}
+
+test "the arrows stop at Monday and Sunday, and at the first and last weeks" {
+  last = Int.max_value()
+  cases: List<(calendar.DayNumber, Text, Int, Int)> = [
+    (1, left + up, 1, 1),
+    (3, left, 3, 1),
+    (1, down + down + right, 10, 2),
+    (8, up, 8, 2),
+    (7, down, 7, 1),
+    (14, up + left, 6, 1),
+    (last, down + right, last, last / 7),
+    (last - 3, right + left, last - 10, last / 7 - 1),
+  ]
+  (opened, keys, selected, week_number) = each(cases)
+  var player = Player.on_day(opened)
+  screen = player.press("w{keys}")
+  expect selected_row(screen).starts_with("> Day {selected}: ")
+  expect screen.contains("Week {week_number}: 0 of 21 stars") and player.app.number == opened
+}
+
+test "Enter opens the selected day, and Esc returns to the open day's plan" {
+  var player = Player.on_day(1)
+  plan = player.press("1h")
+  _ = player.press("w{down}{down}{right}")
+  expect player.press("\x1b") == plan and player.press("w\r") == plan
+  screen = player.press("w{down}{down}{right}\r")
+  expect screen.lines()[0].contains("Day 10: Wednesday") and screen.contains("Runner 0 of 4")
+  expect player.press("w{left}{up}{up}\r") == plan
+}
+
+test "w leaves a playback, which scores it" {
+  var player = Player.on_day(1)
+  player.type_in(order_of([(0, 4)]))
+  expect player.press(each("\r", "\r ", "\r\r")).lines()[23].contains("w week  q quit")
+  expect selected_row(player.press("w")).ends_with("★☆☆ Best 9")
+  expect player.press("\x1b").contains("Last run: 9 served")
+}
+
 test "the help fits the screen, and holds the day still" {
   var player = Player.new()
   before = player.press("1\r")
   page = player.press("?")
   expect page.contains("A kiosk holds cash") and page.contains("as often as you like.")
+  expect page.contains("Press b") and page.contains("w to see your week.")
   expect not page.contains("…")
   _ = player.watch(2s)
   expect player.press(each("\r", "?", " ")) == before
@@ -436,7 +505,7 @@ test "on no day of the week do random keys spoil the screen" {
     expect not screen.contains("…") and screen.lines()[23].contains("q quit")
 
     game = player.app.game
-    if not player.app.is_reading_help {
+    if not player.app.is_reading_help and player.app.selected_day is none {
       events = game.last_run[..game.playback?.shown else game.last_run.size]
       hints = if game.playback is none { game.hints() } else { [] }
       check_board(screen, game.puzzle.town, events)
@@ -448,7 +517,8 @@ test "on no day of the week do random keys spoil the screen" {
 
     // Stay on this day, so that its plan grows.
     if player.app.number != number {
-      _ = player.press(if player.app.number > number { "p" } else { "n" })
+      player.app.leave_week(number)
+      _ = player.press("")
     }
   }
 

@@ -32,6 +32,7 @@ pub fn show(edit game: Game, playback: Playback) {
       ("Enter", "change the plan"),
       ("←→", "review"),
       ("n", "next day"),
+      ("w", "week"),
       ("q", "quit"),
     ])
   } else {
@@ -39,7 +40,8 @@ pub fn show(edit game: Game, playback: Playback) {
       ("Space", if playback.is_paused { "resume" } else { "pause" }),
       ("←→", "step"),
       ("Enter", "skip to closing"),
-      ("Esc", "change the plan"),
+      ("Esc", "back to plan"),
+      ("w", "week"),
       ("q", "quit"),
     ])
   }

@@ -2,6 +2,7 @@
 import extra/term_ui as ui
 import extra/tui { Frame, Run }
 import ./day { Event, served_count, turned_away_count }
+import ./game { Game }
 import ./puzzle { max_stars }
 import ./route { Activity }
 import ./styles
@@ -19,6 +20,11 @@ pub fn key_row(keys: [(Str, Str)]) {
 }
 
 pub fn stars_text(stars: Size) -> Text { "★".repeat(stars) + "☆".repeat(max_stars - stars) }
+
+// Such as "★★☆ Best 11", or none if the day has no score yet.
+pub fn best_text(game: Game) -> Text? {
+  "{stars_text(try game.stars())} Best {try game.best?.score}"
+}
 
 // A row with the time, the runner on the road, and the customers so far. With no `now`, the runner
 // has yet to set out.
