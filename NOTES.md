@@ -51,4 +51,7 @@ None.
   on the timeline. The help opens by itself only when there's no file yet.
 - After a failed save, the next try is at the next change or on quitting. If that last try fails,
   the game says why. q then exits with 1, and Ctrl-C or a signal exits as it always does.
+- If a kept best order is dropped, or scores less than the order last played, that order becomes the
+  best. A kept mark is dropped unless the best order reaches the target. A kept number of hints
+  that is more than the day has means all of them.
 - With 2,000 days kept, starting and each key take under a second.

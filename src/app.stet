@@ -1,6 +1,7 @@
 // Which day is being played, and the progress on the others.
 import ./calendar { DayNumber, days_per_week, monday_of }
 import ./game { Game }
+import ./progress { Progress, Record }
 
 pub type App {
   pub readonly number: DayNumber,
@@ -9,6 +10,8 @@ pub type App {
   // The day that's selected, while a week is on the screen.
   pub readonly selected_day: DayNumber? = none,
   other_days: Map<DayNumber, Game> = Map(),
+  // The days as they were at the start. Each is read only when its game is first needed.
+  resumed_from: Map<DayNumber, Record>,
 }
 
 // Every day that had been opened still has the hints and the scores that it had.
@@ -43,13 +46,22 @@ pub spec fn App.has_own_puzzles(self) -> Bool {
     and every number, game in @other_days { game.puzzle == calendar.puzzle_for(number) }
 }
 
-pub fn App.new(number: DayNumber) -> App {
+pub fn App.new(number: DayNumber, take saved: Map<DayNumber, Record> = Map()) -> App {
   claim result.number == number and result.has_own_puzzles()
 
-  App { number, game: new_game(number) }
+  App { number, game: new_game(number, saved), resumed_from: saved }
 }
 
-fn new_game(number: DayNumber) -> Game { Game.new(calendar.puzzle_for(number)) }
+fn new_game(number: DayNumber, saved: Map<DayNumber, Record>) -> Game {
+  Game.new(calendar.puzzle_for(number), saved.get(number) else Record {})
+}
+
+pub fn App.progress(self) -> Progress {
+  var days = copy @resumed_from
+  for number, game in @other_days { days[number] = game.record() }
+  days[@number] = @game.record()
+  Progress { open_day: @number, days }
+}
 
 pub fn App.next_day(edit self) {
   claim @number == min(old @number + 1, Int.max_value())
@@ -74,7 +86,7 @@ pub fn App.select_day(edit self, selected: DayNumber) {
   @game.leave_playback()
   for weekday in 0..days_per_week {
     number = monday_of(selected) + weekday
-    if @game_on(number) is none { @other_days[number] = new_game(number) }
+    if @game_on(number) is none { @other_days[number] = new_game(number, @resumed_from) }
   }
 
   @selected_day = selected
@@ -92,8 +104,8 @@ fn App.go_to(edit self, number: DayNumber) {
   claim @number == number and @keeps_progress_of(old self)
   claim if (old self).has_own_puzzles() { @has_own_puzzles() }
 
-  // The day that's opened is as it was left, and a new one has no score. The rest aren't touched.
-  claim if (old @other_days).get(number) is some(kept) { @game == kept } else { @game.best is none }
+  // The day that's opened is as it was left, or as it was saved. The rest aren't touched.
+  claim @game == ((old @other_days).get(number) else new_game(number, @resumed_from))
   claim every other: DayNumber {
     other == number
       or other == old @number
@@ -101,7 +113,7 @@ fn App.go_to(edit self, number: DayNumber) {
   }
 
   @game.leave_playback()
-  opened = @other_days.swap_remove(number) else new_game(number)
+  opened = @other_days.swap_remove(number) else new_game(number, @resumed_from)
   @other_days[@number] = replace(edit @game, opened)
   @number = number
 }

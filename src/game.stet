@@ -2,8 +2,9 @@
 import ./day { Event, is_in_order, play, served_count }
 import ./plan { Edit, Plan, Refusal }
 import ./playback { Playback }
+import ./progress { Record }
 import ./puzzle { Puzzle, max_stars }
-import ./town { Visit }
+import ./town { Town, Visit }
 
 pub data Best { order: List<Visit>, score: Size }
 
@@ -12,13 +13,14 @@ pub type Game {
   pub readonly plan: Plan = Plan.empty(),
   // Why the last edit was refused, if it was.
   pub readonly refusal: Refusal? = none,
-  // The day as it was last played, which at first is with no visits.
+  // The order that was last played, and how that day went. At first it's a day with no visits.
+  pub readonly last_order: List<Visit>? = none,
   pub readonly last_run: List<Event>,
   // This is none while the player is planning.
   pub readonly playback: Playback? = none,
   // The best of the playbacks that reached closing, or that the player left.
   pub readonly best: Best? = none,
-  // The plans of those playbacks, in order.
+  // The plans of those playbacks, in order. It begins with the best and the last that were saved.
   pub readonly scored: ProofOnly<List<Plan>> = proof_only([]),
   hints_asked: Size = 0,
   // The player reached the target before asking for any hint.
@@ -28,7 +30,8 @@ pub type Game {
   claim @puzzle.town.is_possible(@plan.order)
   // What plays out is the order that's drawn beside it, and no key makes it lose its place.
   claim if @playback is some(playback) {
-    @last_run == play(@puzzle.town, @plan.order)
+    @last_order == @plan.order
+      and @last_run == play(@puzzle.town, @plan.order)
       and is_in_order(@last_run)
       and playback.fits(@last_run)
   }
@@ -48,7 +51,13 @@ pub type Game {
   // No playback ends unscored, so the score that's then on the screen has been counted.
   claim match @playback {
     some(playback) => if playback.is_over(@last_run) { @scored.last() == @plan }
-    none => @last_run == play(@puzzle.town, (@scored.last() else Plan.empty()).order)
+    none => match @last_order {
+      some(order) => @scored.last()?.order == order and @last_run == play(@puzzle.town, order)
+      none => @last_run == play(@puzzle.town, [])
+    }
+  }
+  claim every method {
+    if old @last_order is not none { @last_order is not none }
   }
   // An order is only scored while it's being played, and none is ever forgotten.
   claim every method {
@@ -68,10 +77,71 @@ pub spec fn Game.keeps_scores_of(self, earlier: Game) -> Bool {
     and (if earlier.hints().size > 0 { @is_unaided == earlier.is_unaided })
 }
 
-pub fn Game.new(puzzle: Puzzle) -> Game {
-  claim result.puzzle == puzzle and result.best is none
+// Takes up a day where it was saved, without the orders that the runner couldn't walk.
+pub fn Game.new(puzzle: Puzzle, saved: Record = Record {}) -> Game {
+  claim result.puzzle == puzzle and result.playback is none
+  claim result.plan.order == (walkable(puzzle.town, saved.plan) else [])
+  claim result.plan.selected_visit() == result.plan.order.last()
+  claim result.last_order == walkable(puzzle.town, saved.last)
+  claim result.hints() == puzzle.solution.first_items(saved.hints)
+  claim result.is_unaided == (saved.is_unaided and result.stars() == max_stars)
 
-  Game { puzzle, last_run: play(puzzle.town, []) }
+  // The best order is the saved one, unless that's dropped or the last one beats it.
+  claim match walkable(puzzle.town, saved.best) {
+    some(order) => result.best is some(best)
+      and (best.order == order
+        or (result.last_order == best.order
+          and best.score > served_count(play(puzzle.town, order))))
+    none => result.best?.order == result.last_order
+  }
+
+  last_order = walkable(puzzle.town, saved.last)
+  last_run = play(puzzle.town, last_order else [])
+  var best: Best? = none, scored: ProofOnly<List<Plan>> = proof_only([])
+  if walkable(puzzle.town, saved.best) is some(order) {
+    scored = proof_only([Plan.of(order)])
+    best = Best { score: served_count(play(puzzle.town, order)), order }
+  }
+
+  if last_order is some(order) {
+    scored = proof_only(scored + [Plan.of(order)])
+    best = best_after(best, order, served_count(last_run))
+  }
+
+  Game {
+    puzzle,
+    plan: Plan.of(walkable(puzzle.town, saved.plan) else []),
+    last_order,
+    last_run,
+    best,
+    scored,
+    hints_asked: min(saved.hints, puzzle.solution.size),
+    is_unaided: saved.is_unaided and best is some(kept) and kept.score >= puzzle.target,
+  }
+}
+
+fn walkable(town: Town, saved: List<Visit>?) -> List<Visit>? {
+  claim result == if saved is some(order) and town.is_possible(order) { saved } else { none }
+
+  if town.allows(try saved) { saved } else { none }
+}
+
+fn best_after(best: Best?, order: [Visit], score: Size) -> Best {
+  if best is some(earlier) and earlier.score >= score { earlier } else { Best { order, score } }
+}
+
+// What there is to save. A playback is recorded as if the player had left it, so that its score is
+// kept however the program ends.
+pub fn Game.record(self) -> Record {
+  var left = copy self
+  left.leave_playback()
+  Record {
+    plan: left.plan.order,
+    last: left.last_order,
+    best: left.best?.order,
+    hints: left.hints_asked,
+    is_unaided: left.is_unaided,
+  }
 }
 
 pub fn Game.edit_plan(edit self, change: Edit) {
@@ -117,6 +187,7 @@ pub fn Game.start_day(edit self) {
   claim @playback == Playback { shown: 0, now: 0, is_paused: false }
 
   @refusal = none
+  @last_order = @plan.order
   @last_run = play(@puzzle.town, @plan.order)
   @playback = Playback {}
 }
@@ -137,10 +208,7 @@ pub fn Game.set_playback(edit self, next: Playback?) {
   @playback = next
   if next is some(playback) and not playback.is_over(@last_run) { return }
   score = @score()
-  if not (@best is some(best) and best.score >= score) {
-    @best = Best { order: @plan.order, score }
-  }
-
+  @best = best_after(@best, @plan.order, score)
   if score >= @puzzle.target and @hints_asked == 0 { @is_unaided = true }
   @scored = proof_only(@scored + [@plan])
 }

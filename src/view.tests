@@ -2,6 +2,7 @@
 import random
 import ./day { Event }
 import ./game { Game }
+import ./progress { Record }
 import ./puzzle { Puzzle }
 import ./samples { order_of, small_town }
 import ./story
@@ -23,8 +24,12 @@ fn Player.new(size: (Int, Int) = (80, 24)) -> Player {
 }
 
 // This player has already read the help.
-fn Player.on_day(number: calendar.DayNumber, size: (Int, Int) = (80, 24)) -> Player {
-  var app = App.new(number)
+fn Player.on_day(
+  number: calendar.DayNumber,
+  size: (Int, Int) = (80, 24),
+  saved: Map<calendar.DayNumber, Record> = Map(),
+) -> Player {
+  var app = App.new(number, saved)
   app.is_reading_help = false
   Player { app, session: ui.Session.new(size) }
 }
@@ -491,6 +496,23 @@ test "whatever is planned or hinted, the timeline has all of the last run" {
     screen = player.press(key)
     check_board(screen, made.town, events)
     check_visits(screen, made.town, events, player.app.game.plan.order, player.app.game.hints())
+  }
+}
+
+test "after any keys, resuming shows what leaving the playback would" {
+  set_time_limit(120s)
+  var player = Player.on_day(1), rng = random.new(each(1..=4))
+  _ = player.press("")
+  for _ in 0..10 {
+    for _ in 0..25 { _ = player.press_one_of_the_keys(rng.below(1 << 20)) }
+    var resumed = Player.on_day(1, saved: player.app.progress().days)
+    player.app.is_reading_help = false
+    player.app.leave_week(1)
+    player.app.game.leave_playback()
+    expect resumed.app.progress() == player.app.progress()
+
+    // The selection isn't kept, so this stops at the end of the board.
+    expect resumed.press("").lines()[..12] == player.press("").lines()[..12]
   }
 }
 
