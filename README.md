@@ -4,8 +4,10 @@ surplus is just what another will need by afternoon. Arrange the runner's visits
 the day play out, customer by customer.
 
     stet build
-    tmp/main            # starts on day 1
-    tmp/main --day 6    # a market day
+    tmp/main                # resumes where you left off, or starts on day 1
+    tmp/main --day 6        # a market day
+    tmp/main --save FILE    # keeps your progress in that file
+    tmp/main --no-save      # reads and writes no progress
 
 It needs 80 columns and 24 rows. The puzzles grow from Monday to Sunday, and each week has new ones.
 
@@ -34,6 +36,39 @@ In the week, ↑ and ↓ select a day, ← and → change the week, Enter opens 
 goes back to the plan.
 
 To solve day 1, collect from Amina at 10:00 and deliver to Baraka at 15:00.
+
+## Your progress
+Each change is saved as you make it, in `cash-runner/progress` under XDG_STATE_HOME, or else under
+`~/.local/state`. Those folders are made as needed, but the folder of a `--save` file has to exist.
+An empty file beside it, whose name ends in `.lock`, keeps a second game out while one is running.
+If the file can't be read or made, isn't a progress file or is in use, the game says so, leaves it
+alone and exits with 1.
+
+The file is text, which you can edit while no game is running:
+
+    The Cash Runner progress, version 1
+    open 2
+
+    day 1
+    plan 1@10:00
+    last 1@10:00 2@15:30
+    best 1@10:00 2@15:00
+    hints 1
+    unaided
+
+The second line has the open day. Then each day with any progress has a `day` line, and at most one
+of each of the lines below. Any other line that isn't blank means that it isn't a progress file.
+
+| Line | What it has |
+|-|-|
+| `plan` | The visits that you've planned. `2@15:30` is a visit to kiosk 2 at 15:30 |
+| `last` | The order that you last played. With nothing after it, you played no visits |
+| `best` | The order that earned your best score, in the same form |
+| `hints` | How many hints you've asked for |
+| `unaided` | Nothing more. The day has that mark, if its best order reaches the target |
+
+It has no scores, since the game plays each order again to find those. An order or a plan that the
+runner couldn't walk on that day is dropped.
 
 ## What's proved
 The proofs are about the game's rules and its state. They stop at the screen and the keyboard.

@@ -7,6 +7,8 @@ pub type App {
   pub readonly number: DayNumber,
   pub game: Game,
   pub is_reading_help: Bool = true,
+  // This is false from a failed save until one works.
+  pub is_saved: Bool = true,
   // The day that's selected, while a week is on the screen.
   pub readonly selected_day: DayNumber? = none,
   other_days: Map<DayNumber, Game> = Map(),

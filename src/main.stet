@@ -1,4 +1,4 @@
-// cash-runner [--day N]
+// cash-runner [--day N] [--save FILE | --no-save]
 //
 // Runs the game on the terminal until the player quits.
 import cli
@@ -6,32 +6,37 @@ import io
 import screen_io { ScreenIo }
 import terminal
 import extra/term_ui as ui
-import ./app { App }
 import ./calendar { DayNumber }
+import ./save_file { Unusable }
+import ./sitting { Sitting }
 import ./view
 
 // A puzzle of ordering a runner's visits to mobile money kiosks.
 data Options {
-  day: DayNumber = 1,  // the day to start on
-}
+  day: DayNumber?,  // the day to start on, if not the one that was left open
+  save: cli.File?,  // the file to keep progress in
+  no_save: Bool,    // read and write no progress
+} where save is none or not no_save, "--save and --no-save can't both be given"
 
-Options is cli.Cli { day as "--day N" }
+Options is cli.Cli { day as "--day N", save as "--save FILE" }
 
 // How long the program has to finish after a signal such as SIGTERM.
 const time_to_stop = 5s
 
 // Takes over the terminal, runs the view until it ends, and then puts the terminal back.
-fn run_on_screen(edit app: App) -> ui.Ending {
-  // `full_screen` would only call a pipe or a file invalid.
-  if not Terminal.is_terminal(:input) { fail terminal.NoTerminal {} }
-
+fn run_on_screen(edit sitting: Sitting) -> ui.Ending {
   (ending, received) = terminal.full_screen(time_to_stop, screen => with ScreenIo = screen.io() {
     // Without the mouse, the terminal's own text selection still works. Without Alt, an Esc that
     // arrives together with the next key is still an Esc.
     ui.run(
-      edit app,
+      edit sitting,
       ui.Options { uses_mouse: false, uses_alt: false },
-      (edit draft, edit provider) => with ui.View = edit provider { view.show(edit draft) },
+      (edit draft, edit provider) => with ui.View = edit provider {
+        // The view draws before it handles a key, and then runs again, so whatever it draws has
+        // been through here.
+        draft.save_any_change()
+        view.show(edit draft.app)
+      },
     )
   })
 
@@ -40,15 +45,44 @@ fn run_on_screen(edit app: App) -> ui.Ending {
   ending
 }
 
-fn main() -> u8 {
-  options = cli.read<Options>("cash-runner") catch e { return cli.report(e) }
-  var app = App.new(options.day)
-  ending = run_on_screen(edit app) catch e {
-    return io.report(1, "cash-runner: can't use the terminal: {e}")
+fn play(take start: Sitting) -> u8 {
+  var sitting = start
+  ending = run_on_screen(edit sitting) catch e { return refuse_terminal("{e}") }
+  sitting.finish() catch e {
+    code = io.report(1, "cash-runner: your progress wasn't saved: {e}")
+    if ending is :quit { return code }
   }
 
   match ending {
     :quit => 0
     :interrupted => 130  // as a shell reports Ctrl-C
   }
+}
+
+fn play_with_file(path: Path, day: DayNumber?) -> u8 {
+  _lock = save_file.lock(path) catch e { return refuse_file(path, e) }
+  play(Sitting.with_file(path, day) catch e { return refuse_file(path, e) })
+}
+
+fn refuse_terminal(reason: LogLine) -> u8 {
+  io.report(1, "cash-runner: can't use the terminal: {reason}")
+}
+
+fn refuse_file(path: Path, reason: Unusable) -> u8 { io.report(1, "cash-runner: {path}: {reason}") }
+
+pub fn main() -> u8 {
+  options = cli.read<Options>("cash-runner") catch e { return cli.report(e) }
+
+  // This comes before any file is made. And `full_screen` would only call a pipe or a file invalid.
+  if not Terminal.is_terminal(:input) or not Terminal.is_terminal(:output) {
+    return refuse_terminal("{terminal.NoTerminal {}}")
+  }
+
+  if options.no_save { return play(Sitting.without_file(options.day)) }
+  if options.save is some(file) { return play_with_file(file.path(), options.day) }
+
+  folder = save_file.default_folder() catch e { return io.report(1, "cash-runner: {e}") }
+  path: Path = "{folder}/progress"
+  save_file.make_folder(folder) catch e { return refuse_file(path, e) }
+  play_with_file(path, options.day)
 }

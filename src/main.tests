@@ -1,10 +1,18 @@
 // These tests run the real main on a fake terminal. Time is simulated, so waiting takes no time.
 import sockets { FakeSignals }
-import system { FakeEnv, FakeLog, FakeStdin, FakeStdout }
+import system { FakeDisk, FakeEnv, FakeLog, FakeStdin, FakeStdout }
 import unix { FakeTerminal }
 import extra/tui
+import ./app { App }
 
-with Env = FakeEnv.new(),
+fn env_with_home() -> FakeEnv {
+  var env = FakeEnv.new()
+  env.vars["HOME"] = "/home/ann"
+  env
+}
+
+with Env = env_with_home(),
+  Fs, Disk, FileInfo, FileControl = FakeDisk.new(),
   Log = FakeLog.new(),
   Signals = FakeSignals.new(),
   Stdin = FakeStdin { input: [], stays_open: true },
@@ -96,4 +104,25 @@ test "a day that doesn't exist is refused" {
   run_as_written()
   Env.arguments = ["--day", each("0", "-3", "soon", "9223372036854775808")]
   expect main() == 2 and Log.lines.any(line => line.contains("--day"))
+}
+
+test "--no-save touches no file, and nor does a game with no terminal" {
+  run_as_written()
+  Terminal.attached = each(true, false)
+  if Terminal.attached { Env.arguments = ["--no-save"] }
+  Stdin.after(1s, "\r1hnq")
+  expect main() == if Terminal.attached { 0 } else { 1 }
+  expect Disk.changes_tried == 0 and Fs.files.is_empty()
+}
+
+test "--save and --no-save can't both be given" {
+  run_as_written()
+  Env.arguments = ["--save", "mine", "--no-save"]
+  expect main() == 2 and Log.lines.any(line => line.contains("--no-save")) and Fs.files.is_empty()
+}
+
+test "with no home folder, it says how to start" {
+  run_as_written()
+  Env.vars.clear()
+  expect main() == 1 and Log.lines.any(line => line.contains("use --save or --no-save"))
 }

@@ -1,0 +1,50 @@
+// One run of the game, from reading the player's progress to saving it for the last time.
+import ./app { App }
+import ./calendar { DayNumber }
+import ./progress { Progress, Record }
+import ./save_file
+
+// A day's progress changes only while it's open, so this is enough to notice any change.
+data Snapshot { open_day: DayNumber, record: Record }
+
+fn snapshot_of(app: App) -> Snapshot {
+  Snapshot { open_day: app.number, record: app.game.record() }
+}
+
+// There's no `path` with --no-save. `last_tried` is from the latest save, even one that failed.
+pub type Sitting { pub app: App, path: Path?, last_tried: Snapshot }
+
+pub fn Sitting.without_file(day: DayNumber?) -> Sitting {
+  app = App.new(day else 1)
+  Sitting { last_tried: snapshot_of(app), app, path: none }
+}
+
+// Resumes from the file, or makes it. The caller has to hold its lock.
+pub fn Sitting.with_file(path: Path, day: DayNumber?) -> Sitting {
+  saved = save_file.load(path) else {
+    fresh = Sitting { ..Sitting.without_file(day), path }
+    save_file.create(path, fresh.app.progress())
+    return fresh
+  }
+
+  var app = App.new(day else saved.open_day, saved.days)
+  app.is_reading_help = false
+
+  // If --day has opened another day, that's the first change.
+  Sitting { last_tried: Snapshot { ..snapshot_of(app), open_day: saved.open_day }, app, path }
+}
+
+pub fn Sitting.save_any_change(edit self) {
+  path = @path else return
+  now = snapshot_of(@app)
+  if now == @last_tried { return }
+  @last_tried = now
+  @app.is_saved = true
+  save_file.save(path, @app.progress()) catch _ { @app.is_saved = false }
+}
+
+// Tries once more if anything isn't in the file, and fails if it still isn't.
+pub fn Sitting.finish(self) {
+  path = @path else return
+  if not @app.is_saved or snapshot_of(@app) != @last_tried { save_file.save(path, @app.progress()) }
+}

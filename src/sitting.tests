@@ -1,0 +1,256 @@
+// These tests start the real main again and again on one simulated machine.
+import file_details
+import unix
+import extra/tui
+import server/scenarios { HostProcess, becomes_true, read_file, start_command, write_file }
+import ./main
+
+const home = "HOME=/home/ann"
+const file = "/home/ann/.local/state/cash-runner/progress"
+const help_text = "A kiosk holds cash"
+
+const up = "\x1b[A"
+const down = "\x1b[B"
+const right = "\x1b[C"
+const left = "\x1b[D"
+
+// These keys plan Amina at 10:00 on day 1, and then Baraka at 14:30, 15:00 or 15:30.
+const amina = "1" + right.repeat(3)
+const and_baraka_1430 = "2" + right.repeat(6)
+const and_baraka_1500 = "2" + right.repeat(7)
+const and_baraka_1530 = "2" + right.repeat(8)
+
+// These plan the target's order on day 2.
+const tuesday_order = "1{right.repeat(5)}21"
+
+// Plays the day, skips to closing and goes back to the plan.
+const play = "\r\r\r"
+
+fn screen(game: HostProcess) -> Text {
+  var pane = tui.Pane.new(80, 24, 0)
+  _ = pane.push(game.terminal_output().bytes)
+  pane.frame(0).text()
+}
+
+// Types the keys, and returns the screen a second later. That's time enough to save after each of
+// them, and too little for a playback to reach noon.
+fn press(game: HostProcess, keys: Str) -> Text {
+  game.type_text(keys)
+  scenarios.wait(1s)
+  screen(game)
+}
+
+fn start(arguments: Str = "") -> HostProcess {
+  game = start_command(arguments, has_terminal: true)
+  expect becomes_true(1s, () => screen(game).contains("q quit"))
+  game
+}
+
+fn quit(game: HostProcess) {
+  game.type_text("q")
+  expect game.wait_for_exit(1s) == 0
+}
+
+fn kill(game: HostProcess) {
+  game.signal(:kill)
+  expect game.wait_for_exit(1s) is not none
+}
+
+fn has_all(screen: Str, texts: [Str]) -> Bool { texts.all(text => screen.contains(text)) }
+
+// Returns the rows of a week, with single spaces between their words.
+fn week_rows(screen: Str) -> List<Text> {
+  screen.lines().filter(line => line.contains("Target")).map(line => line.words().list().join(" "))
+}
+
+// The game exits with 1, after one line that has these words.
+fn expect_refusal(arguments: Str, words: [Str]) {
+  game = start_command(arguments, has_terminal: true)
+  expect game.wait_for_exit(1s) == 1
+  said = game.terminal_output()
+  expect said.lines().size == 1 and has_all(said, words)
+}
+
+test "the plan, the last run and the best order are there at the next start" with scenarios {
+  scenarios.run(main.main, autostart: false, settings: [home], () => {
+    first = start()
+    expect screen(first).contains(help_text)
+    _ = press(first, "\r{amina}{and_baraka_1530}{play}x")
+    quit(first)
+
+    second = start()
+    expect has_all(screen(second), [
+      "Day 1:",
+      "★★☆ Best 11",
+      "Runner 1 of 2",
+      "Visit 1: Amina at 10:00",
+      "Last run: 11 served  1 turned away",
+    ])
+    expect has_all(press(second, "b"), ["Runner 2 of 2", "Visit 2: Baraka at 15:30"])
+    expect press(second, "\t").contains("Visit 1: Amina at 10:00")
+    quit(second)
+  })
+}
+
+test "the earlier of two best orders is kept, and so are the mark and later hints" with scenarios {
+  scenarios.run(main.main, autostart: false, settings: [home], () => {
+    first = start()
+    expect has_all(press(first, "\rb"), ["no best order yet", "Runner 0 of 2"])
+    _ = press(first, "{amina}{and_baraka_1500}{play}c{amina}{and_baraka_1430}{play}c{play}")
+    quit(first)
+
+    second = start()
+    expect has_all(press(second, "b"), ["Visit 2: Baraka at 15:00", "★★★ Best 12 unaided"])
+    _ = press(second, "h")
+    quit(second)
+
+    third = start()
+    expect has_all(screen(third), ["order visits Amina at 10:00", "★★★ Best 12 unaided"])
+    quit(third)
+  })
+}
+
+// Solves day 2 with a hint, across a kill and a q.
+fn solve_tuesday() {
+  first = start()
+  expect press(first, "\rnh").contains("Hint 1 of 3")
+  kill(first)
+
+  second = start()
+  expect has_all(screen(second), ["Day 2:", "order visits Amina at 11:00"])
+  expect press(second, tuesday_order).contains("Visit 3: Amina at 13:00")
+  status = press(second, "\r").lines()[1]
+  expect status.contains("So far") and status.trim() < "12:00"
+  quit(second)
+}
+
+// Then plays Amina alone on day 1, looks at two weeks, and leaves day 10 open.
+fn browse_weeks() {
+  game = start("--day 1")
+  week = press(game, "{amina}\r\rw")
+  expect week.contains("Week 1: 4 of 21 stars")
+    and week_rows(week) == [
+      "> Day 1: Monday, first errand Target 12 ★☆☆ Best 9",
+      "Day 2: Tuesday, early bus Target 22 ★★★ Best 22 1 hint",
+      "Day 3: Wednesday, new faces Target 28 not played",
+      "Day 4: Thursday, small bag Target 28 not played",
+      "Day 5: Friday, payday Target 40 not played",
+      "Day 6: Saturday, market day Target 35 not played",
+      "Day 7: Sunday, hard choices Target 36 not played",
+    ]
+
+  saved = read_file(file)
+  expect press(game, left + up) == week
+  next_week = press(game, down + down + right)
+  expect next_week.contains("Week 2: 0 of 21 stars")
+  expect week_rows(next_week)[2] == "> Day 10: Wednesday, new faces Target 30 not played"
+  expect has_all(press(game, "\x1b"), ["Day 1:", "Last run: 9 served"])
+  expect read_file(file) == saved
+
+  _ = press(game, "w{down}{down}{right}\r")
+  quit(game)
+}
+
+test "a hint outlasts a kill, and a playback that's quit is scored" with scenarios {
+  scenarios.run(main.main, autostart: false, settings: [home], () => {
+    solve_tuesday()
+    game = start()
+    expect screen(game).contains("★★★ Best 22") and not screen(game).contains("unaided")
+    quit(game)
+  })
+}
+
+test "the week shows days from earlier starts, even after an edit spoils some orders"
+    with scenarios {
+  set_time_limit(120s)
+  scenarios.run(main.main, autostart: false, settings: [home], () => {
+    solve_tuesday()
+    browse_weeks()
+    saved = read_file(file) else panic("there's no file")
+    spoiled =
+      saved.replace("last 1@10:00\nbest 1@10:00\n", "last 1@10:00 2@10:30\nbest 1@10:00 2@10:30\n")
+    write_file(file, spoiled)
+
+    game = start()
+    expect screen(game).contains("Day 10:")
+    week = press(game, "w{left}")
+    expect week.contains("Week 1: 3 of 21 stars")
+      and week_rows(week)[..2] == [
+        "Day 1: Monday, first errand Target 12 not played",
+        "Day 2: Tuesday, early bus Target 22 ★★★ Best 22 1 hint",
+      ]
+    expect read_file(file) == spoiled
+    expect has_all(press(game, "{up}{up}\r"), ["Runner 1 of 2", "Visit 1: Amina at 10:00"])
+    quit(game)
+  })
+}
+
+test "a playback is scored however the game is stopped" with scenarios {
+  scenarios.run(main.main, autostart: false, settings: [home], () => {
+    first = start()
+    playing = press(first, "\r{amina}{and_baraka_1500}\r")
+    expect playing.contains("So far") and not playing.contains("Best")
+    match each<unix.SignalKind?>(:term, :hup, :int, :kill, none) {
+      some(signal) => first.signal(signal)
+      none => first.type_text("\x03")
+    }
+
+    expect first.wait_for_exit(1s) is some(code) and code != 0
+    second = start()
+    expect has_all(screen(second), ["★★★ Best 12 unaided", "Last run: 12 served"])
+    quit(second)
+  })
+}
+
+test "the help opens only the first time, and --day changes the open day" with scenarios {
+  scenarios.run(main.main, autostart: false, settings: [home, "XDG_STATE_HOME=/state/ann"], () => {
+    kill(start("--day 8"))
+    second = start("--day 2")
+    expect screen(second).contains("Day 2:") and not screen(second).contains(help_text)
+    kill(second)
+    expect read_file("/state/ann/cash-runner/progress")
+      == "The Cash Runner progress, version 1\nopen 2\n"
+    expect read_file(file) is none
+  })
+}
+
+test "a file that can't be used is named, and left as it was" with scenarios {
+  scenarios.run(main.main, autostart: false, settings: ["HOME=/here/notes.txt"], () => {
+    contents: List<u8> = each(copy "buy milk".bytes, [], [0xff, 0xfe])
+    write_file("notes.txt", contents)
+    expect_refusal("--save notes.txt", ["notes.txt", "isn't a progress file"])
+    expect_refusal("--save /here", ["/here", "can't read it"])
+    expect_refusal("--save nowhere/mine", ["nowhere/mine", "no such file or folder"])
+    expect_refusal("", ["cash-runner/progress", "can't make its folder"])
+    expect scenarios.read_file_bytes("notes.txt") == contents
+      and read_file("notes.txt.lock") is none
+
+    scenarios.set_disk_fault(:full)
+    expect_refusal("--save mine", ["mine", "can't make it"])
+    expect read_file("mine") is none
+  })
+}
+
+test "a second game can't use the first one's file, under any name" with scenarios {
+  scenarios.run(main.main, autostart: false, () => {
+    first = start("--save mine")
+    expect_refusal("--save mine", ["mine", "another game is using it"])
+    _ = press(first, "\rn1")
+    saved = read_file("mine")
+    scenarios.main_host().run_function(() => file_details.make_symlink("mine", "link"))
+    for name in ["mine", "/here/mine", "link"] {
+      expect_refusal("--save {name} --day 3", [name, "another game is using it"])
+    }
+
+    for arguments in ["--save yours", "--no-save"] {
+      other = start(arguments)
+      expect has_all(screen(other), [help_text, "Day 1:"])
+      _ = press(other, "\r2")
+      quit(other)
+    }
+
+    expect read_file("mine") == saved
+    quit(first)
+    quit(start("--save link"))
+  })
+}
