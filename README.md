@@ -44,6 +44,9 @@ An empty file beside it, whose name ends in `.lock`, keeps a second game out whi
 If the file can't be read or made, isn't a progress file or is in use, the game says so, leaves it
 alone and exits with 1.
 
+If saving fails while you play, every screen says "Not saved" until a later change is saved, with
+all that was missed. q tries once more, and if that fails too, says why and exits with 1.
+
 The file is text, which you can edit while no game is running:
 
     The Cash Runner progress, version 1

@@ -4,11 +4,12 @@ import ./calendar { DayNumber }
 import ./progress { Progress, Record }
 import ./save_file
 
-// A day's progress changes only while it's open, so this is enough to notice any change.
-data Snapshot { open_day: DayNumber, record: Record }
+// A day's progress changes only while it's open, so this is enough to notice any change. The
+// record has a playback's score from the start, but the player sees `best` change at closing.
+data Snapshot { open_day: DayNumber, record: Record, best: Size? }
 
 fn snapshot_of(app: App) -> Snapshot {
-  Snapshot { open_day: app.number, record: app.game.record() }
+  Snapshot { open_day: app.number, record: app.game.record(), best: app.game.best?.score }
 }
 
 // There's no `path` with --no-save. `last_tried` is from the latest save, even one that failed.

@@ -254,3 +254,105 @@ test "a second game can't use the first one's file, under any name" with scenari
     quit(start("--save link"))
   })
 }
+
+// Starts on day 1, fills the disk, and solves the day.
+fn solve_without_saving() -> HostProcess {
+  game = start()
+  expect not press(game, "\r").contains("Not saved")
+  scenarios.set_disk_fault(:full)
+  expect has_all(press(game, "{amina}{and_baraka_1500}\r\r"), ["★★★ Best 12", "Not saved"])
+  game
+}
+
+fn expect_monday_solved() {
+  game = start("--day 1")
+  expect screen(game).contains("★★★ Best 12 unaided")
+  quit(game)
+}
+
+test "what couldn't be saved is saved with the next change" with scenarios {
+  scenarios.run(main.main, autostart: false, settings: [home], () => {
+    first = solve_without_saving()
+    scenarios.set_disk_fault(:ok)
+    expect press(first, "\r\t").contains("Not saved")
+    expect not press(first, "n").contains("Not saved")
+    kill(first)
+
+    second = start()
+    expect screen(second).contains("Day 2:") and press(second, "p").contains("★★★ Best 12 unaided")
+    quit(second)
+  })
+}
+
+test "a best score that appears at closing is such a change" with scenarios {
+  scenarios.run(main.main, autostart: false, settings: [home], () => {
+    game = start()
+    scenarios.set_disk_fault(:full)
+    expect press(game, "\r{amina}{and_baraka_1500}\r").contains("Not saved")
+    scenarios.set_disk_fault(:ok)
+    expect not press(game, "\r").contains("Not saved")
+    kill(game)
+    expect_monday_solved()
+  })
+}
+
+test "quitting tries once more, by q or a signal" with scenarios {
+  scenarios.run(main.main, autostart: false, settings: [home], () => {
+    game = solve_without_saving()
+    scenarios.set_disk_fault(:ok)
+    if each(true, false) {
+      quit(game)
+    } else {
+      game.signal(:term)
+      expect game.wait_for_exit(1s) == 143
+    }
+
+    expect_monday_solved()
+  })
+}
+
+test "if that fails too, it says why, and the file is as last saved" with scenarios {
+  scenarios.run(main.main, autostart: false, settings: [home], () => {
+    (key, exit_code) = each(("q", 1), ("\x03", 130))
+    game = solve_without_saving()
+    game.type_text(key)
+    expect game.wait_for_exit(1s) == exit_code
+    expect has_all(screen(game), ["wasn't saved", "full"])
+    expect read_file(file) == "The Cash Runner progress, version 1\nopen 1\n"
+  })
+}
+
+test "whatever fails, the next start has all that was shown as saved" with scenarios {
+  set_time_limit(120s)
+  scenarios.run(main.main, autostart: false, settings: [home], () => {
+    first = start()
+    _ = press(first, "\r{amina}{and_baraka_1500}{play}")
+    before = read_file(file) else panic("there's no file")
+    shown = simulate(() => press(first, "h"))
+    scenarios.power_loss()
+
+    after = before.replace("unaided", "hints 1\nunaided")
+    if shown.contains("Hint 1") and not shown.contains("Not saved") {
+      expect read_file(file) == after
+    } else {
+      expect read_file(file) == before or read_file(file) == after
+    }
+
+    expect_monday_solved()
+  })
+}
+
+test "of games that start together, just one gets the file" with scenarios {
+  scenarios.run(main.main, autostart: false, settings: [home], () => {
+    games = simulate(only: [], () => {
+      started = List.filled_by(3, at => start_command("--day {7 * at + 1}", has_terminal: true))
+      scenarios.wait(1m)
+      started
+    })
+
+    expect games.count(game => game.exit_code() == 1) == 2
+    winner = games.find_where(game => game.exit_code() is none) else panic("none is running")
+    expect read_file(file) == "The Cash Runner progress, version 1\nopen {7 * winner + 1}\n"
+    quit(games[winner])
+  })
+}

@@ -13,6 +13,7 @@ import ./widgets
 
 const screen_rows = 24
 const game_name = " The Cash Runner  "
+const not_saved = Run { text: " Not saved  ", style: styles.turned_away }
 const scores_width = " ★★★ Best 99  Target 99 ".char_count()
 const closing_keys: List<Key> = [:enter, :escape, :char(' '), :char('?')]
 
@@ -23,6 +24,7 @@ pub fn show(edit app: App) {
 
   ui.with_size((columns, rows) => {
     if columns < board.width or rows < screen_rows {
+      if not app.is_saved { ui.styled_text([not_saved]) }
       return ui.text(
         "The Cash Runner needs {board.width} columns and {screen_rows} rows. Enlarge the window, or press q to quit."
       )
@@ -40,10 +42,7 @@ fn game_screen(edit app: App) {
   claim app.keeps_scores_of(old app)
 
   if app.selected_day is some(selected) {
-    ui.styled_text([
-      Run { text: game_name, style: styles.runner },
-      Run { text: week.heading(app, selected) },
-    ])
+    ui.styled_text([banner(app), Run { text: week.heading(app, selected) }])
     return week.show(edit app, selected)
   }
 
@@ -68,21 +67,23 @@ fn game_screen(edit app: App) {
   if ui.is_pressed(:char('?')) { app.is_reading_help = true }
 }
 
-fn title_bar(app: App) {
-  day_title = "Day {app.number}: {calendar.weekday_of(app.number).title}"
-  mark = if app.game.is_unaided { "unaided " } else { "" }
+// Every screen begins with the game's name, or with a warning in its place.
+fn banner(app: App) -> Run {
+  if app.is_saved { Run { text: game_name, style: styles.runner } } else { not_saved }
+}
 
-  // The game's name gives way to a day with a very long number.
-  is_crowded = game_name.size + day_title.size > board.width - scores_width - mark.size
+fn title_bar(app: App) {
+  mark = if app.game.is_unaided { "unaided " } else { "" }
+  room = board.width - scores_width - mark.size
+  var lead = banner(app), day_title = "Day {app.number}: {calendar.weekday_of(app.number).title}"
+
+  // The game's name gives way to a day with a very long number, but the warning doesn't.
+  if lead.text.size + day_title.size > room {
+    if app.is_saved { lead.text = " " } else { day_title = "Day {app.number}" }
+  }
+
   ui.row(() => {
-    ui.styled_text(
-      runs: [
-        Run { text: if is_crowded { " " } else { game_name }, style: styles.runner },
-        Run { text: day_title },
-      ],
-      wraps: false,
-      width: :fill,
-    )
+    ui.styled_text(runs: [lead, Run { text: day_title }], wraps: false, width: :fill)
     if widgets.best_text(app.game) is some(best) { ui.label(" {best} {mark}", style: styles.award) }
 
     ui.label(" Target {app.game.puzzle.target} ", style: styles.strong)

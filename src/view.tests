@@ -547,6 +547,22 @@ test "on no day of the week do random keys spoil the screen" {
   expect reached_closing
 }
 
+test "every screen says so when progress isn't saved, and has room for the rest" {
+  number = each(1, 1_003_498_753_088, Int.max_value())
+  var player = Player.on_day(number)
+  player.type_in(copy player.app.game.puzzle.solution)
+  player.app.is_saved = false
+  for key in ["", "\r", "\r", "?", "\r", "w", "\r"] {
+    screen = player.press(key)
+    expect screen.starts_with(" Not saved") and screen.contains("Day {number}")
+    expect not screen.contains("…")
+  }
+
+  expect player.press("").contains("unaided")
+  player.session.resize((40, 10))
+  expect player.press("").starts_with(" Not saved")
+}
+
 test "a small window is told what's needed, and q still quits" {
   var player = Player.new(each((79, 24), (80, 23)))
   expect player.press("").contains("needs 80 columns and 24 rows")
