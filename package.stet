@@ -6,3 +6,9 @@ limits src/main.stet
   // --save may name a file in any folder, and no narrower line covers the lock file beside it.
   may edit anything
   only src/save_file may use files, file_details.resolve_link
+
+// This script writes a progress file for the game to start from.
+limits test/many_days.stet
+  may run $PROGRAM *
+  may edit state
+  only test/many_days may use files

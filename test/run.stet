@@ -1,46 +1,28 @@
-// Types into the built program, PROGRAM, on a terminal of its own, and checks what it draws.
-import exec
-import net
-import settings
-import tasks
-import extra/tui
-
-// Plays the program's output on `screen`, which is a terminal emulator, until that shows `text`.
-fn wait_for(terminal: net.Conn, edit screen: tui.Pane, text: Str) {
-  while not screen.frame(0).text().contains(text) {
-    output = tasks.limit_waits(10s, () => terminal.next()) catch _ { none }
-    _ = screen.push(output else panic("it didn't show {text}, but {screen.frame(0).text()}"))
-  }
-}
+// Types into the built program, and checks what it draws.
+import ./played
 
 fn main() {
-  program = settings.program("PROGRAM") else panic("PROGRAM isn't set")
-  options = exec.Start {
-    input: :terminal,
-    output: :terminal,
-    rows: 24,
-    columns: 80,
-    settings: [exec.EnvVar { name: "XDG_STATE_HOME", value: "state" }],
-    input_permit: exec.any_input(),
-  }
-
-  :started(child) = exec.start(program, options) else panic("it didn't start")
-  terminal = Exec.stream(child, :input) else panic("it has no terminal")
-  var screen = tui.Pane.new(80, 24, 0)
-  wait_for(terminal, edit screen, "A kiosk holds cash")
+  var game = played.start()
+  game.wait_for("A kiosk holds cash")
 
   // Solve the first day, and watch it play out in real time.
   right = "\x1b[C"
-  terminal.add("\r1{right.repeat(3)}2{right.repeat(7)}\r".bytes)
-  wait_for(terminal, edit screen, "The runner collects 8")
-  wait_for(terminal, edit screen, "★★★ You served all 12 customers")
+  game.type_in("\r1{right.repeat(3)}2{right.repeat(7)}\r")
+  game.wait_for("The runner collects 8")
+  game.wait_for("★★★ You served all 12 customers")
+
+  // The real lock outlasts the saves so far.
+  var second = played.start()
+  second.wait_for("another game is using it")
 
   // Sunday is the largest puzzle.
-  terminal.add("nnnnnn".bytes)
-  wait_for(terminal, edit screen, "Day 7: Sunday")
-  terminal.add("q".bytes)
+  game.type_in("nnnnnn")
+  game.wait_for("Day 7: Sunday")
+  game.quit()
 
-  // Read to the end, since it can't end while the terminal's buffer is full.
-  while tasks.limit_waits(10s, () => terminal.next()) is not none {}
-  if not exec.wait_for_end(child) is :exited(0) { panic("it didn't end cleanly") }
+  var resumed = played.start()
+  resumed.wait_for("Day 7: Sunday")
+  resumed.type_in("w")
+  resumed.wait_for("★★★ Best 12  unaided")
+  resumed.quit()
 }
