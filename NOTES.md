@@ -54,4 +54,5 @@ None.
 - If a kept best order is dropped, or scores less than the order last played, that order becomes the
   best. A kept mark is dropped unless the best order reaches the target. A kept number of hints
   that is more than the day has means all of them.
+- A hint that was never saved, like any such change, is forgotten at the next start.
 - With 2,000 days kept, starting and each key take under a second.

@@ -74,7 +74,8 @@ It has no scores, since the game plays each order again to find those. An order 
 runner couldn't walk on that day is dropped.
 
 ## What's proved
-The proofs are about the game's rules and its state. They stop at the screen and the keyboard.
+The proofs are about the game's rules and its state. They stop at the screen, the keyboard and
+the file.
 
 **A day**
 - No exchange changes a kiosk's combined cash and credit, and neither goes below zero. That holds
@@ -109,16 +110,34 @@ The proofs are about the game's rules and its state. They stop at the screen and
   be taken back. It's always of the plan that you have now, and starting it leaves that plan alone.
 - Every playback is scored once it reaches closing or you leave it, and a day's best score is the
   highest of those. It has three stars just when one of them reached the target.
+- b brings back the order that earned the best score, which on a tie is the earlier one. It's
+  refused only if there's no score, and your plan is then left as it was.
+- A day gains the unaided mark just when a playback reaches its target before any hint is asked for.
 - Each hint is the next visit of the target's order, and changes neither your plan nor your score.
-- No key puts one day's progress under another's number, or takes away a score or a hint on any day.
-- Changing days goes to the next or the previous one, and keeps each day's plan too.
+- No key puts one day's progress under another's number, or takes away a score, a hint or a mark on
+  any day.
+- Changing days goes to the next or the previous one, and keeps each day's plan too. So does looking
+  at a week.
+
+**What's kept**
+- What's handed over for saving has the open day and every day's progress. A playback counts as if
+  you had left it, and a day that you haven't looked at is passed on as it was read.
+- A day that's taken up again from what was handed over has the same plan, last run, hints, best
+  order, best score and mark.
+- Whatever was read, a day's best score is what its best order earns on that day's puzzle, and it
+  has the mark only if the mark was read and that score reaches the target. A plan or an order is
+  dropped if the runner couldn't walk it.
 
 ## What's only tested
 - Which key makes which edit, step or change of day. Targets are typed in for the first four weeks
   and for generated days, and random keys are pressed on every day of the week.
-- All that's drawn, including the best score and its stars, and the playback's timing. On each day
-  of the first week, every customer and every exchange is read back off the screen, both as the day
-  plays out and while you plan.
+- All that's drawn, including the best score, its stars, the week and "Not saved", and the playback's
+  timing. On each day of the first week, every customer and every exchange is read back off the
+  screen, both as the day plays out and while you plan.
+- The file: that its text reads back as it was written, that a change is in it before it's shown,
+  and that a second game is kept out. A simulated machine tries kills, power cuts and a failing disk
+  during a save, and games that start together.
+- That with 2,000 days kept, starting and each key take under a second.
 - That a day's number gives the same puzzle from one version to the next. The first 52 weeks
   and four later ones are pinned, and the compiler checks that inventing a puzzle uses no clock,
   file or real randomness.

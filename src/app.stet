@@ -16,23 +16,32 @@ pub type App {
   resumed_from: Map<DayNumber, Record>,
 }
 
-// Every day that had been opened still has the hints and the scores that it had.
+// Every day still has the hints and the scores that it had, whether or not it had been read.
 pub spec fn App.keeps_scores_of(self, earlier: App) -> Bool {
-  every number: DayNumber {
+  identical(@resumed_from, earlier.resumed_from) and every number: DayNumber {
     if earlier.game_on(number) is some(was) {
       @game_on(number) is some(now) and now.keeps_scores_of(was)
     }
   }
 }
 
-// Every day that had been opened still has its plan, its hints and its scores.
+// Every day still has its plan, its hints and its scores.
 pub spec fn App.keeps_progress_of(self, earlier: App) -> Bool {
-  every number: DayNumber {
+  identical(@resumed_from, earlier.resumed_from) and every number: DayNumber {
     if earlier.game_on(number) is some(was) {
       @game_on(number) is some(now)
         and now.plan == was.plan
         and now.hints() == was.hints()
         and now.keeps_scores_of(was)
+    }
+  }
+}
+
+// Every day that has been read since is as it was saved.
+spec fn App.adds_only_saved_days_to(self, earlier: App) -> Bool {
+  every number: DayNumber {
+    if earlier.game_on(number) is none and @game_on(number) is some(added) {
+      added == new_game(number, @resumed_from)
     }
   }
 }
@@ -50,6 +59,7 @@ pub spec fn App.has_own_puzzles(self) -> Bool {
 
 pub fn App.new(number: DayNumber, take saved: Map<DayNumber, Record> = Map()) -> App {
   claim result.number == number and result.has_own_puzzles()
+  claim result.game == new_game(number, saved) and result.resumed_from == saved
 
   App { number, game: new_game(number, saved), resumed_from: saved }
 }
@@ -59,6 +69,13 @@ fn new_game(number: DayNumber, saved: Map<DayNumber, Record>) -> Game {
 }
 
 pub fn App.progress(self) -> Progress {
+  // No day is left out, and one that hasn't been read is passed on just as it was.
+  claim result.open_day == @number
+  claim every number: DayNumber {
+    result.days.get(number)
+      == if @game_on(number) is some(game) { game.record() } else { @resumed_from.get(number) }
+  }
+
   var days = copy @resumed_from
   for number, game in @other_days { days[number] = game.record() }
   days[@number] = @game.record()
@@ -84,9 +101,14 @@ pub fn App.select_day(edit self, selected: DayNumber) {
   claim @selected_day == selected and @number == old @number and @game.playback is none
   claim @keeps_progress_of(old self)
   claim if (old self).has_own_puzzles() { @has_own_puzzles() }
+  claim @adds_only_saved_days_to(old self)
+  claim every weekday in 0..days_per_week { @game_on(monday_of(selected) + weekday) is not none }
 
   @game.leave_playback()
   for weekday in 0..days_per_week {
+    invariant @adds_only_saved_days_to(old self)
+    invariant every done in 0..weekday { @game_on(monday_of(selected) + done) is not none }
+
     number = monday_of(selected) + weekday
     if @game_on(number) is none { @other_days[number] = new_game(number, @resumed_from) }
   }

@@ -1,4 +1,6 @@
 // The player's progress on one puzzle. This module knows nothing about the screen.
+part proofs/game
+
 import ./day { Event, is_in_order, play, served_count }
 import ./plan { Edit, Plan, Refusal }
 import ./playback { Playback }
@@ -66,7 +68,11 @@ pub type Game {
         or (old @playback is not none and @scored == old @scored + [old @plan]))
   }
   claim @hints_asked <= @puzzle.solution.size
+  // The mark is only for reaching the target, and only before any hint.
   claim if @is_unaided { @best is some(best) and best.score >= @puzzle.target }
+  claim every method {
+    if @is_unaided and not old @is_unaided { @hints_asked == 0 }
+  }
 
 // It has every score, hint and mark that it had, and maybe more. But once a hint has been asked
 // for, it's too late to gain the mark.
@@ -207,13 +213,16 @@ pub fn Game.set_playback(edit self, next: Playback?) {
 
   @playback = next
   if next is some(playback) and not playback.is_over(@last_run) { return }
-  score = @score()
+  score = served_count(@last_run)
   @best = best_after(@best, @plan.order, score)
   if score >= @puzzle.target and @hints_asked == 0 { @is_unaided = true }
   @scored = proof_only(@scored + [@plan])
 }
 
 pub fn Game.leave_playback(edit self) {
+  claim @playback is none and @plan == old @plan and @hints() == (old self).hints()
+  claim @scored == if old @playback is none { old @scored } else { old @scored + [@plan] }
+
   if @playback is not none { @set_playback(none) }
 }
 

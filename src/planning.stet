@@ -71,9 +71,9 @@ pub fn show(edit game: Game) {
   }
 
   if ui.is_pressed(:tab, mods: :shift) { game.edit_plan(:select_previous) }
+  if ui.is_pressed(:char('b')) { game.recall_best() }
   if ui.is_pressed(:enter) { game.start_day() }
   if ui.is_pressed(:char('h')) { game.ask_for_hint() }
-  if ui.is_pressed(:char('b')) { game.recall_best() }
 }
 
 fn advice(game: Game) {
