@@ -1,7 +1,9 @@
 # Notes
 
 ## Open questions about the spec
-None.
+- Should a day that's started afresh be able to earn "unaided" after its hints were seen? The ticket
+  for r says that the hints are gone, but doesn't lift rule 13, so for now it can't. Otherwise h, r
+  and typing in the answer would earn the mark. Nothing on the screen shows that such a day had hints.
 
 ## Rules that must always hold
 1. No exchange, with a customer or with the runner, changes a kiosk's combined cash and credit.
@@ -19,6 +21,8 @@ None.
     full disk or second game damages them.
 12. Every score and star that I see is what an order really earns on that day, whatever the file says.
 13. A day is marked unaided only if I reached its target before asking for any of its hints.
+14. After r, the day has no plan, hints or last run on the screen, also once I've quit and started again.
+15. r never costs me a best order, a score or a star, and touches no other day.
 
 ## Other rules
 - The player chooses only where and when to visit. The runner decides the amounts, by evening out
@@ -37,12 +41,16 @@ None.
   cost no stars.
 - An edit moves visits only as far as it must to make room: earlier for ←, and later for any other
   key. If that would push one out of the day, the edit is refused with a reason.
-- While you plan, the timeline shows the day as it was last played, at first with no visits. So the
-  amount beside a visit's @ or a hint's ? is from that run, and isn't a forecast.
+- While you plan, the timeline shows the day as it was last played, or with no visits at first and
+  after r. So the amount beside a visit's @ or a hint's ? is from that run, and isn't a forecast.
 - Esc counts however soon the next key follows it, so Alt with a letter acts as Esc and that letter.
 - A day's number always gives the same puzzle. Every day is open from the start.
 - On a tie, the earlier order stays the best. With no score yet, b is refused with a reason.
 - Later hints don't remove the unaided mark. In the week, it's shown in place of their number.
+- r acts at once, without asking, and only while planning: not during a playback, even at closing,
+  nor in the week or the help. It also clears the reason for a refused key. On a day with nothing to
+  clear, it changes nothing.
+- After r, hints start again from the first, and the week counts only those asked for since.
 - Looking at a week changes no progress. Its selection stops at Monday and Sunday, and at the first
   and last weeks.
 - A change is in the file by the time the screen shows it. A playback is saved with its score as it
