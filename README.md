@@ -68,6 +68,7 @@ of each of the lines below. Any other line that isn't blank means that it isn't 
 | `last` | The order that you last played. With nothing after it, you played no visits |
 | `best` | The order that earned your best score, in the same form |
 | `hints` | How many hints you've asked for |
+| `hinted` | Nothing more. You've seen hints that were then cleared, so it's too late to earn the mark |
 | `unaided` | Nothing more. The day has that mark, if its best order reaches the target |
 
 It has no scores, since the game plays each order again to find those. An order or a plan that the

@@ -25,6 +25,8 @@ pub type Game {
   // The plans of those playbacks, in order. It begins with the best and the last that were saved.
   pub readonly scored: ProofOnly<List<Plan>> = proof_only([]),
   hints_asked: Size = 0,
+  // The player has seen hints that `hints_asked` no longer counts.
+  has_cleared_hints: Bool = false,
   // The player reached the target before asking for any hint.
   pub readonly is_unaided: Bool = false,
 }
@@ -71,7 +73,10 @@ pub type Game {
   // The mark is only for reaching the target, and only before any hint.
   claim if @is_unaided { @best is some(best) and best.score >= @puzzle.target }
   claim every method {
-    if @is_unaided and not old @is_unaided { @hints_asked == 0 }
+    if @is_unaided and not old @is_unaided { not @was_hinted() }
+  }
+  claim every method {
+    if (old self).was_hinted() { @was_hinted() }
   }
 
 // It has every score, hint and mark that it had, and maybe more. But once a hint has been asked
@@ -80,7 +85,7 @@ pub spec fn Game.keeps_scores_of(self, earlier: Game) -> Bool {
   earlier.scored.is_prefix_of(@scored)
     and earlier.hints().size <= @hints().size
     and (if earlier.is_unaided { @is_unaided })
-    and (if earlier.hints().size > 0 { @is_unaided == earlier.is_unaided })
+    and (if earlier.was_hinted() { @was_hinted() and @is_unaided == earlier.is_unaided })
 }
 
 // Takes up a day where it was saved, without the orders that the runner couldn't walk.
@@ -90,6 +95,7 @@ pub fn Game.new(puzzle: Puzzle, saved: Record = Record {}) -> Game {
   claim result.plan.selected_visit() == result.plan.order.last()
   claim result.last_order == walkable(puzzle.town, saved.last)
   claim result.hints() == puzzle.solution.first_items(saved.hints)
+  claim result.was_hinted() == (saved.hints > 0 or saved.has_cleared_hints)
   claim result.is_unaided == (saved.is_unaided and result.stars() == max_stars)
 
   // The best order is the saved one, unless that's dropped or the last one beats it.
@@ -122,6 +128,7 @@ pub fn Game.new(puzzle: Puzzle, saved: Record = Record {}) -> Game {
     best,
     scored,
     hints_asked: min(saved.hints, puzzle.solution.size),
+    has_cleared_hints: saved.has_cleared_hints,
     is_unaided: saved.is_unaided and best is some(kept) and kept.score >= puzzle.target,
   }
 }
@@ -146,6 +153,7 @@ pub fn Game.record(self) -> Record {
     last: left.last_order,
     best: left.best?.order,
     hints: left.hints_asked,
+    has_cleared_hints: left.has_cleared_hints,
     is_unaided: left.is_unaided,
   }
 }
@@ -208,14 +216,14 @@ pub fn Game.set_playback(edit self, next: Playback?) {
     @scored == old @scored and @is_unaided == old @is_unaided
   } else {
     @scored == old @scored + [@plan]
-      and @is_unaided == (old @is_unaided or (@score() >= @puzzle.target and @hints().is_empty()))
+      and @is_unaided == (old @is_unaided or (@score() >= @puzzle.target and not @was_hinted()))
   }
 
   @playback = next
   if next is some(playback) and not playback.is_over(@last_run) { return }
   score = served_count(@last_run)
   @best = best_after(@best, @plan.order, score)
-  if score >= @puzzle.target and @hints_asked == 0 { @is_unaided = true }
+  if score >= @puzzle.target and not @was_hinted() { @is_unaided = true }
   @scored = proof_only(@scored + [@plan])
 }
 
@@ -242,6 +250,13 @@ pub fn Game.score(self) -> Size { served_count(@last_run) }
 
 // Each hint gives away one more visit of the order that set the target.
 pub fn Game.hints(self) -> [Visit] { @puzzle.solution[..@hints_asked] }
+
+// Whether the player has ever asked for one of this day's hints.
+pub fn Game.was_hinted(self) -> Bool {
+  claim if not @hints().is_empty() { result }
+
+  @hints_asked > 0 or @has_cleared_hints
+}
 
 pub fn Game.ask_for_hint(edit self) {
   // It gives away the next visit, if there's one left, and costs the player nothing.

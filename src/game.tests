@@ -53,3 +53,11 @@ test "a playback is recorded with the score and the mark that leaving it would g
   expect game.record()
     == Record { plan: serves_four, last: serves_four, best: serves_four, is_unaided: true }
 }
+
+test "hints that were cleared still rule out the mark" {
+  var game = small_game(Record { plan: serves_four, has_cleared_hints: true })
+  game.start_day()
+  game.leave_playback()
+  expect game.hints().is_empty() and game.stars() == 3 and not game.is_unaided
+  expect game.record().has_cleared_hints
+}

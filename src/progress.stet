@@ -13,6 +13,7 @@ pub data Record {
   last: List<Visit>? = none,
   best: List<Visit>? = none,
   hints: Size = 0,
+  has_cleared_hints: Bool = false,
   is_unaided: Bool = false,
 }
 
@@ -32,6 +33,7 @@ pub fn Progress.to_text(self) -> Text {
     if record.last is some(order) { text.add(order_line("last", order)) }
     if record.best is some(order) { text.add(order_line("best", order)) }
     if record.hints > 0 { text.add("hints {record.hints}\n") }
+    if record.has_cleared_hints { text.add("hinted\n") }
     if record.is_unaided { text.add("unaided\n") }
   }
 
@@ -82,6 +84,7 @@ fn Record.with_line(self, label: Str, values: [Str]) -> Record? {
     ("last", _) if is_order => Record { ..self, last: read_order(values) }
     ("best", _) if is_order => Record { ..self, best: read_order(values) }
     ("hints", [count]) => Record { ..self, hints: try Size.of(try count.to_int()) }
+    ("hinted", []) => Record { ..self, has_cleared_hints: true }
     ("unaided", []) => Record { ..self, is_unaided: true }
     else => none
   }

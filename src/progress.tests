@@ -38,6 +38,13 @@ test "the text has each day that has any progress, in order" {
   expect progress.to_text() == example
 }
 
+test "a day that has only cleared hints is kept" {
+  var progress = example_progress()
+  progress.days[11] = Record { has_cleared_hints: true }
+  text = example + "\nday 11\nhinted\n"
+  expect progress.to_text() == text and Progress.from_text(text) == progress
+}
+
 test "any progress reads back as it was written" (progress: Progress) {
   var expected = copy progress
   expected.days.retain((_, record) => record != Record {})
@@ -71,6 +78,7 @@ test "anything else is refused, with the line that's at fault" {
     ("last", "score 12", 6),
     ("2@15:00", "2@15", 7),
     ("hints 1", "hints -1", 8),
+    ("hints 1", "hinted 1", 8),
     ("unaided", "unaided no", 9),
   ]
   (good, bad, line) = each(cases)

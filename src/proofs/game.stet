@@ -7,6 +7,7 @@ pub fn left_and_resumed(game: Game) -> (Game, Game) {
   claim result.1.plan.order == game.plan.order and result.1.hints() == game.hints()
   claim result.1.last_order == game.last_order and result.1.last_run == game.last_run
   claim result.1.best == result.0.best and result.1.is_unaided == result.0.is_unaided
+  claim result.1.was_hinted() == game.was_hinted()
 
   var left = copy game
   left.leave_playback()
