@@ -27,7 +27,11 @@ Hints cost no stars, but if you reach the target before asking for any, the day 
 | x, c | Remove the visit, or clear them all |
 | h | Reveal one more visit of the target's order, marked ? |
 | b | Replace the plan with the order that earned your best score |
+| r | Start the day afresh, with no plan, hints or last run |
 | Enter | Play the day |
+
+After r, you still have your best order, its score and stars, and any mark. Hints start again from
+the first, but a day whose hints you've seen can no longer earn the mark.
 
 While the day plays, Space pauses, ← and → step, Enter skips to closing and Esc goes back to the
 plan. On either screen, n and p change the day, w shows the week, ? explains the game and q quits.

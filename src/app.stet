@@ -16,11 +16,14 @@ pub type App {
   resumed_from: Map<DayNumber, Record>,
 }
 
-// Every day still has the hints and the scores that it had, whether or not it had been read.
+// Every day still has the scores that it had, whether or not it had been read. Only the day that
+// was open may have another plan, last run or hints.
 pub spec fn App.keeps_scores_of(self, earlier: App) -> Bool {
   identical(@resumed_from, earlier.resumed_from) and every number: DayNumber {
     if earlier.game_on(number) is some(was) {
-      @game_on(number) is some(now) and now.keeps_scores_of(was)
+      @game_on(number) is some(now)
+        and now.keeps_scores_of(was)
+        and (number == earlier.number or now.keeps_progress_of(was))
     }
   }
 }
@@ -29,10 +32,7 @@ pub spec fn App.keeps_scores_of(self, earlier: App) -> Bool {
 pub spec fn App.keeps_progress_of(self, earlier: App) -> Bool {
   identical(@resumed_from, earlier.resumed_from) and every number: DayNumber {
     if earlier.game_on(number) is some(was) {
-      @game_on(number) is some(now)
-        and now.plan == was.plan
-        and now.hints() == was.hints()
-        and now.keeps_scores_of(was)
+      @game_on(number) is some(now) and now.keeps_progress_of(was)
     }
   }
 }

@@ -60,8 +60,11 @@ pub type Game {
       none => @last_run == play(@puzzle.town, [])
     }
   }
+  // The last run and the hints go only when the day is started afresh, and never during a playback.
   claim every method {
-    if old @last_order is not none { @last_order is not none }
+    if (old @last_order is not none and @last_order is none) or @hints_asked < old @hints_asked {
+      old @playback is none and @is_clean()
+    }
   }
   // An order is only scored while it's being played, and none is ever forgotten.
   claim every method {
@@ -79,13 +82,29 @@ pub type Game {
     if (old self).was_hinted() { @was_hinted() }
   }
 
-// It has every score, hint and mark that it had, and maybe more. But once a hint has been asked
-// for, it's too late to gain the mark.
+// It shows the puzzle, and nothing of an answer.
+pub spec fn Game.is_clean(self) -> Bool {
+  @plan.order.is_empty()
+    and @hints().is_empty()
+    and @last_order is none
+    and @last_run == play(@puzzle.town, [])
+}
+
+// It has every score and mark that it had, and every hint unless it was started afresh. But once a
+// hint has been asked for, it's too late to gain the mark.
 pub spec fn Game.keeps_scores_of(self, earlier: Game) -> Bool {
   earlier.scored.is_prefix_of(@scored)
-    and earlier.hints().size <= @hints().size
+    and (earlier.hints().size <= @hints().size or @is_clean())
     and (if earlier.is_unaided { @is_unaided })
     and (if earlier.was_hinted() { @was_hinted() and @is_unaided == earlier.is_unaided })
+}
+
+// It also has the same plan, last run and hints.
+pub spec fn Game.keeps_progress_of(self, earlier: Game) -> Bool {
+  @keeps_scores_of(earlier)
+    and @plan == earlier.plan
+    and @last_order == earlier.last_order
+    and @hints() == earlier.hints()
 }
 
 // Takes up a day where it was saved, without the orders that the runner couldn't walk.
@@ -191,6 +210,23 @@ pub fn Game.recall_best(edit self) {
   } else {
     @refusal = :nothing_scored
   }
+}
+
+pub fn Game.start_afresh(edit self) {
+  proved require @playback is none
+  claim @is_clean() and @refusal is none and @playback is none
+  claim if (old self).is_clean() and old @refusal is none { identical(self, old self) }
+
+  // It costs the player nothing, and neither gives nor takes away the chance to earn the mark.
+  claim @best == old @best and @stars() == (old self).stars() and @scored == old @scored
+  claim @is_unaided == old @is_unaided and @was_hinted() == (old self).was_hinted()
+
+  @has_cleared_hints = @was_hinted()
+  @hints_asked = 0
+  @plan = Plan.empty()
+  @refusal = none
+  @last_order = none
+  @last_run = play(@puzzle.town, [])
 }
 
 pub fn Game.start_day(edit self) {

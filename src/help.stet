@@ -36,6 +36,7 @@ pub fn show() {
   })
 
   ui.label(" Press b to bring back your best order, and w to see your week.")
+  ui.label(" Press r to start the day afresh. You keep your best order and your stars.")
   ui.spacer()
   widgets.key_row([("Enter", "go to the puzzle"), ("q", "quit")])
 }

@@ -57,15 +57,17 @@ pub fn show(edit game: Game) {
     ("c", "clear"),
   ])
   widgets.key_row([
-    ("Enter", "play the day"),
+    ("Enter", "play"),
     ("h", "hint"),
     ("b", "best"),
+    ("r", "afresh"),
     ("n/p", "change day"),
     ("w", "week"),
     ("?", "help"),
     ("q", "quit"),
   ])
 
+  if ui.is_pressed(:char('r')) { return game.start_afresh() }
   for (key, change) in edit_keys {
     if ui.is_pressed(key) { game.edit_plan(change) }
   }

@@ -356,3 +356,112 @@ test "of games that start together, just one gets the file" with scenarios {
     quit(games[winner])
   })
 }
+
+// All of a day's screen but the title bar, which has the best score.
+fn below_title(screen: Str) -> Text { screen.lines()[1..].join("\n") }
+
+test "r clears the plan, the hints and the last run, and b still has the best order"
+    with scenarios {
+  scenarios.run(main.main, autostart: false, settings: [home], () => {
+    game = start()
+    untouched = press(game, "\r")
+    expect press(game, "{amina}{and_baraka_1530}{play}h").contains("Hint 1 of 2")
+    clean = press(game, "r")
+    expect below_title(clean) == below_title(untouched)
+    expect has_all(clean, ["★★☆ Best 11", "Runner 0 of 2", "Last run: 7 served  5 turned away"])
+    expect has_all(press(game, "b"), ["Visit 2: Baraka at 15:30", "Last run: 7 served"])
+    expect press(game, "\t").contains("Visit 1: Amina at 10:00")
+    quit(game)
+  })
+}
+
+test "after r, hints are counted from the first again" with scenarios {
+  scenarios.run(main.main, autostart: false, settings: [home], () => {
+    game = start("--day 2")
+    one_hint = press(game, "\rh")
+    expect has_all(one_hint, ["Hint 1 of 3", "Amina at 11:00"])
+    expect one_hint.lines()[..23].sum(line => line.count("?")) == 1
+
+    row = "> Day 2: Tuesday, early bus Target 22 not played"
+    expect week_rows(press(game, "hrw"))[1] == row
+    expect press(game, "\x1bh") == one_hint
+    expect week_rows(press(game, "w"))[1] == "{row} 1 hint"
+    quit(game)
+  })
+}
+
+test "a day is still clean after a kill, and has its score and its mark" with scenarios {
+  scenarios.run(main.main, autostart: false, settings: [home], () => {
+    first = start()
+    untouched = press(first, "\r")
+    clean = press(first, "{amina}{and_baraka_1500}{play}hr")
+    kill(first)
+
+    second = start()
+    expect screen(second) == clean and below_title(clean) == below_title(untouched)
+    expect has_all(clean, ["★★★ Best 12 unaided", "Last run: 7 served  5 turned away"])
+    expect press(second, "w").contains("Week 1: 3 of 21 stars")
+    quit(second)
+  })
+}
+
+test "r leaves the other days alone" with scenarios {
+  scenarios.run(main.main, autostart: false, settings: [home], () => {
+    game = start()
+    monday = press(game, "\r{amina}{play}h")
+    expect press(game, "nhrp") == monday
+    expect has_all(monday, [
+      "Visit 1: Amina at 10:00",
+      "Hint 1 of 2",
+      "★☆☆ Best 9",
+      "Last run: 9 served  3 turned away",
+    ])
+    quit(game)
+  })
+}
+
+test "r does nothing in a playback, the help or the week" with scenarios {
+  scenarios.run(main.main, autostart: false, settings: [home], () => {
+    game = start()
+    status = press(game, "\r{amina}{and_baraka_1530}\rr").lines()[1]
+    expect status.contains("So far") and status.trim() < "12:00"
+    closing = press(game, "\r")
+    expect closing.contains("So far: 11 served") and press(game, "r") == closing
+
+    plan = press(game, "\r")
+    expect has_all(plan, ["Runner 2 of 2", "Last run: 11 served"])
+    for key in ["?", "w"] {
+      opened = press(game, key)
+      expect press(game, "r") == opened and press(game, "\x1b") == plan
+    }
+
+    quit(game)
+  })
+}
+
+test "with nothing to clear, r only takes away a refusal's reason" with scenarios {
+  scenarios.run(main.main, autostart: false, settings: [home], () => {
+    game = start("--day 3")
+    untouched = press(game, "\r")
+    saved = read_file(file)
+    expect press(game, "r") == untouched and read_file(file) == saved
+    expect press(game, "b").contains("no best order yet")
+    expect press(game, "r") == untouched and read_file(file) == saved
+    quit(game)
+  })
+}
+
+test "a hint that r cleared still rules out the mark, even at the next start" with scenarios {
+  scenarios.run(main.main, autostart: false, settings: [home], () => {
+    var game = start()
+    _ = press(game, "\rhrr")
+    if each(false, true) {
+      kill(game)
+      game = start()
+    }
+
+    solved = press(game, "{amina}{and_baraka_1500}{play}")
+    expect solved.contains("★★★ Best 12") and not solved.contains("unaided")
+    quit(game)
+  })
+}

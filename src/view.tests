@@ -319,6 +319,7 @@ test "the help fits the screen, and holds the day still" {
   page = player.press("?")
   expect page.contains("A kiosk holds cash") and page.contains("as often as you like.")
   expect page.contains("Press b") and page.contains("w to see your week.")
+  expect page.contains("Press r to start the day afresh.") and page.lines()[23].contains("q quit")
   expect not page.contains("…")
   _ = player.watch(2s)
   expect player.press(each("\r", "?", " ")) == before
@@ -497,6 +498,24 @@ test "whatever is planned or hinted, the timeline has all of the last run" {
     check_board(screen, made.town, events)
     check_visits(screen, made.town, events, player.app.game.plan.order, player.app.game.hints())
   }
+}
+
+test "on each day of the week, r brings back the first screen, under the score that was earned" {
+  var player = Player.on_day(each(1..=7))
+  first = player.press("")
+  expect first.lines()[23].contains("r afresh") and first.lines()[23].ends_with("q quit")
+  player.type_in(copy player.app.game.puzzle.solution)
+  solved = player.press("\r\r\rhh")
+  clean = player.press("r")
+  expect clean.lines()[0] == solved.lines()[0] and clean.lines()[1..] == first.lines()[1..]
+  expect player.press("r") == clean
+}
+
+test "r with no hint seen leaves the mark to be earned" {
+  var player = Player.on_day(1)
+  _ = player.play([(0, 4)])
+  _ = player.press("r")
+  expect player.play([(0, 4), (1, 14)]).contains("★★★ Best 12 unaided")
 }
 
 test "after any keys, resuming shows what leaving the playback would" {

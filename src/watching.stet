@@ -10,7 +10,7 @@ import ./widgets
 
 pub fn show(edit game: Game, playback: Playback) {
   proved require game.playback == playback
-  claim game.puzzle == old game.puzzle and game.keeps_scores_of(old game)
+  claim game.puzzle == old game.puzzle and game.keeps_progress_of(old game)
 
   setting = game.puzzle.town
   events = game.last_run[..playback.shown]
