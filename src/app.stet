@@ -77,7 +77,19 @@ pub fn App.progress(self) -> Progress {
   }
 
   var days = copy @resumed_from
-  for number, game in @other_days { days[number] = game.record() }
+  for number, game in @other_days {
+    invariant every other: DayNumber {
+      days.get(other)
+        == if @other_days.get(other) is some(done) and not _rest.has(other) {
+          done.record()
+        } else {
+          @resumed_from.get(other)
+        }
+    }
+
+    days[number] = game.record()
+  }
+
   days[@number] = @game.record()
   Progress { open_day: @number, days }
 }
@@ -106,6 +118,7 @@ pub fn App.select_day(edit self, selected: DayNumber) {
 
   @game.leave_playback()
   for weekday in 0..days_per_week {
+    invariant @keeps_progress_of(old self)
     invariant @adds_only_saved_days_to(old self)
     invariant every done in 0..weekday { @game_on(monday_of(selected) + done) is not none }
 

@@ -255,11 +255,12 @@ pub fn Game.set_playback(edit self, next: Playback?) {
       and @is_unaided == (old @is_unaided or (@score() >= @puzzle.target and not @was_hinted()))
   }
 
+  can_earn_mark = not @was_hinted()
   @playback = next
   if next is some(playback) and not playback.is_over(@last_run) { return }
   score = served_count(@last_run)
   @best = best_after(@best, @plan.order, score)
-  if score >= @puzzle.target and not @was_hinted() { @is_unaided = true }
+  if score >= @puzzle.target and can_earn_mark { @is_unaided = true }
   @scored = proof_only(@scored + [@plan])
 }
 

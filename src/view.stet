@@ -61,6 +61,14 @@ fn game_screen(edit app: App) {
     none => planning.show(edit app.game)
   }
 
+  navigate(edit app)
+}
+
+// These keys work both while planning and during a playback.
+fn navigate(edit app: App) {
+  claim if (old app).has_own_puzzles() { app.has_own_puzzles() }
+  claim app.keeps_progress_of(old app)
+
   if ui.is_pressed(:char('n')) { app.next_day() }
   if ui.is_pressed(:char('p')) { app.previous_day() }
   if ui.is_pressed(:char('w')) { app.select_day(app.number) }
