@@ -118,9 +118,13 @@ the file.
 - b brings back the order that earned the best score, which on a tie is the earlier one. It's
   refused only if there's no score, and your plan is then left as it was.
 - A day gains the unaided mark just when a playback reaches its target before any hint is asked for.
+  Hints that were cleared since still count.
 - Each hint is the next visit of the target's order, and changes neither your plan nor your score.
-- No key puts one day's progress under another's number, or takes away a score, a hint or a mark on
-  any day.
+- Starting afresh leaves no plan, hints, last run or refusal, and the same best order, score, stars
+  and mark. With nothing to clear, it changes nothing. It never happens during a playback.
+- No key puts one day's progress under another's number, or takes away a score or a mark on any day.
+  Hints go only all together, along with the plan and the last run. No key changes the plan, hints or
+  last run of a day that isn't open.
 - Changing days goes to the next or the previous one, and keeps each day's plan too. So does looking
   at a week.
 
@@ -128,14 +132,16 @@ the file.
 - What's handed over for saving has the open day and every day's progress. A playback counts as if
   you had left it, and a day that you haven't looked at is passed on as it was read.
 - A day that's taken up again from what was handed over has the same plan, last run, hints, best
-  order, best score and mark.
+  order, best score and mark. So one that was started afresh is still clean, and hints that were
+  cleared still rule out the mark.
 - Whatever was read, a day's best score is what its best order earns on that day's puzzle, and it
   has the mark only if the mark was read and that score reaches the target. A plan or an order is
   dropped if the runner couldn't walk it.
 
 ## What's only tested
-- Which key makes which edit, step or change of day. Targets are typed in for the first four weeks
-  and for generated days, and random keys are pressed on every day of the week.
+- Which key makes which edit, step or change of day, and that r starts afresh, but not from the week
+  or the help. Targets are typed in for the first four weeks and for generated days, and random keys
+  are pressed on every day of the week.
 - All that's drawn, including the best score, its stars, the week and "Not saved", and the playback's
   timing. On each day of the first week, every customer and every exchange is read back off the
   screen, both as the day plays out and while you plan.

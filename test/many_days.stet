@@ -29,6 +29,7 @@ fn main() {
 
   steps: List<(Text, Text)> = [
     ("x", "Runner 1 of 6"),
+    ("r", "Runner 0 of 6"),
     ("b", "Runner 2 of 6"),
     ("\r", "So far"),
     ("w", "Week 143:"),
@@ -44,7 +45,9 @@ fn main() {
   }
 
   game.quit()
-  if io.read_text("state/cash-runner/progress") != text.replace("open 1001", "open 1009") {
+  expected =
+    text.replace("open 1001", "open 1009").replace("hints 1\n\nday 1002\n", "hinted\n\nday 1002\n")
+  if io.read_text("state/cash-runner/progress") != expected {
     panic("some days weren't kept as they were")
   }
 }

@@ -1,5 +1,5 @@
-// A rule about saving a day and taking it up again. The game doesn't call this. It's here for its
-// claims.
+// Rules about saving a day and taking it up again. The game doesn't call these. They're here for
+// their claims.
 part of game
 
 // A day that's resumed from its record is as the player left it.
@@ -12,4 +12,16 @@ pub fn left_and_resumed(game: Game) -> (Game, Game) {
   var left = copy game
   left.leave_playback()
   (left, Game.new(game.puzzle, game.record()))
+}
+
+// A day that's started afresh is still clean when it's resumed, and has all that was earned on it.
+pub fn cleared_and_resumed(game: Game) -> Game {
+  require game.playback is none
+  claim result.is_clean()
+  claim result.best == game.best and result.is_unaided == game.is_unaided
+  claim if not game.hints().is_empty() { result.was_hinted() }
+
+  var cleared = copy game
+  cleared.start_afresh()
+  left_and_resumed(cleared).1
 }
