@@ -119,7 +119,11 @@ pub fn App.select_day(edit self, selected: DayNumber) {
   @game.leave_playback()
   for weekday in 0..days_per_week {
     invariant @keeps_progress_of(old self)
+
+    // A day that's set up here is as it was saved.
     invariant @adds_only_saved_days_to(old self)
+
+    // The week is set up as far as this day.
     invariant every done in 0..weekday { @game_on(monday_of(selected) + done) is not none }
 
     number = monday_of(selected) + weekday
