@@ -80,7 +80,8 @@ runner couldn't walk on that day is dropped.
 
 ## What's proved
 The proofs are about the game's rules and its state. They stop at the screen, the keyboard and
-the file.
+the file. They also leave out one step: finding a day's own saved progress, when you first open
+that day or its week after starting the game. That's only tested.
 
 **A day**
 - No exchange changes a kiosk's combined cash and credit, and neither goes below zero. That holds
@@ -120,20 +121,21 @@ the file.
 - A day gains the unaided mark just when a playback reaches its target before any hint is asked for.
   Hints that were cleared since still count.
 - Each hint is the next visit of the target's order, and changes neither your plan nor your score.
-- Starting afresh leaves no plan, hints, last run or refusal, and the same best order, score, stars
-  and mark. With nothing to clear, it changes nothing. It never happens during a playback.
-- No key puts one day's progress under another's number, or takes away a score or a mark on any day.
-  Hints go only all together, along with the plan and the last run. No key changes the plan, hints or
-  last run of a day that isn't open.
-- Changing days goes to the next or the previous one, and keeps each day's plan too. So does looking
-  at a week.
+- Starting afresh clears the plan, the hints, the last run and the reason for a refused key. You keep
+  your best order, score, stars and mark. With nothing to clear, it changes nothing. It never happens
+  during a playback.
+- Once a day's progress has been found, no key moves it to another day, or takes away its score or
+  its mark. Its plan, hints and last run change only while it's the open day.
+- A day loses hints only when all of them are cleared, along with its plan and its last run.
+- Changing days goes to the next or the previous one. Neither that nor looking at a week changes any
+  day's plan.
 
 **What's kept**
-- What's handed over for saving has the open day and every day's progress. A playback counts as if
-  you had left it, and a day that you haven't looked at is passed on as it was read.
-- A day that's taken up again from what was handed over has the same plan, last run, hints, best
-  order, best score and mark. So one that was started afresh is still clean, and hints that were
-  cleared still rule out the mark.
+- What the game sets out to save has the open day and every day's progress. A playback counts as if
+  you had left it, and a day that you haven't looked at is kept as it was read.
+- A day that's resumed from its own saved progress has the same plan, last run, hints, best order,
+  best score and mark. So one that was started afresh is still clean, and hints that were cleared
+  still rule out the mark.
 - Whatever was read, a day's best score is what its best order earns on that day's puzzle, and it
   has the mark only if the mark was read and that score reaches the target. A plan or an order is
   dropped if the runner couldn't walk it.
