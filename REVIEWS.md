@@ -46,3 +46,39 @@ key follows at once, unless that's `[` or a capital O, with which an arrow key a
 One gap: no claim says that a day is taken up from its own saved record. In a copy where `new_game`
 in src/app.stet gave every day the record of day 1, all 166 claims were still proved, though three
 tests in src/sitting.tests failed. The committed code does it rightly.
+
+## 2027-01-09, at dadc919
+No bug found. This review looked where the one above didn't, and its five points are still open.
+
+### What was tried
+All were on the built game, in a terminal.
+
+- 150 playbacks of random plans, on days of any number, stepped to closing and back. All 15,000
+  frames matched a separate model: the clock, the road, the gauges, the tills, the bag, each line of
+  the story and the verdict.
+- A playback in real time, with a key held, paused, under the help, and in a window that's too small.
+  A target that's beaten, on day 140, through to its stars and mark at the next start.
+- Over 50 keys and replies as xterm, rxvt and the Linux console send them, mouse reports, and
+  bytes that aren't UTF-8. NO_COLOR, other values of TERM, tmux, and windows from 1 by 1 to 1,000 by 300.
+- `--save` naming a pipe, a device, a folder, a dangling or looping link, an empty file, UTF-16, and
+  odd or very long names. Each worked or was refused with a reason, and a private file stayed private.
+- A file saved by the version before r, which resumes unchanged. That version refuses a file with a
+  `hinted` line, and leaves it alone.
+- 150 kills while saving 2,000 days, with the kept days whole after each. Four games started at once
+  on a new file, 40 times, of which just one got in each time.
+- 14,000 days numbered from 10,000 up, with as many as 18 digits. The slowest week took 0.2 s to show.
+
+A file or folder that the player may not write wasn't tried, since the review ran as root.
+
+### For the owner to decide
+Neither counts as a bug. The first is documented, and the second needs a slow connection.
+
+1. **Alt with a letter acts as the letter, which can cost a plan or the mark.** NOTES.md names this
+   rule. But terminals on a Mac commonly send Option-← as Alt-b, and ← is the key for moving a visit.
+   On day 1, play Amina 10:00, add Baraka 15:00 to the plan, and press Alt-b. The plan is replaced by
+   the best order and saved, and no key undoes that. Likewise Alt-h, a menu key in some terminals,
+   gives a hint, and the day can never be "unaided". Should these be ignored while planning, where
+   Esc does nothing?
+2. **A key that arrives in two pieces is read as other keys.** Delete is sent as Esc `[3~`. With a
+   pause of 0.1 s after the Esc or the `[`, it adds a visit to kiosk 3 and removes none. With 0.04 s
+   it's read rightly.
