@@ -465,3 +465,48 @@ test "a hint that r cleared still rules out the mark, even at the next start" wi
     quit(game)
   })
 }
+
+fn saved_text() -> Text { read_file(file) else panic("there's no file") }
+
+fn expect_quit_to_find_change(game: HostProcess) {
+  game.type_text("q")
+  expect game.wait_for_exit(1s) == 1
+  expect has_all(game.terminal_output(), ["wasn't saved", "file was changed outside the game"])
+}
+
+test "a game leaves alone what a second one saved once the lock file was deleted" with scenarios {
+  scenarios.run(main.main, autostart: false, settings: [home], () => {
+    first = start()
+    _ = press(first, "\r1")
+    scenarios.remove_file("{file}.lock")
+    second = start()
+    _ = press(second, "c{amina}{and_baraka_1500}{play}")
+    quit(second)
+
+    saved = saved_text()
+    expect has_all(press(first, right), ["Visit 1: Amina at 09:00", "Not saved"])
+    expect read_file(file) == saved
+    expect_quit_to_find_change(first)
+    expect read_file(file) == saved
+    expect_monday_solved()
+  })
+}
+
+test "an edited file is left alone until its old contents come back" with scenarios {
+  scenarios.run(main.main, autostart: false, settings: [home], () => {
+    game = start()
+    _ = press(game, "\r1")
+    saved = saved_text()
+    edited = saved.replace("plan 1@08:30", "plan 1@11:30")
+    write_file(file, edited)
+    expect press(game, right).contains("Not saved") and read_file(file) == edited
+
+    write_file(file, saved)
+    expect not press(game, right).contains("Not saved")
+    expect read_file(file) == saved.replace("plan 1@08:30", "plan 1@09:30")
+
+    write_file(file, edited)
+    quit(game)
+    expect read_file(file) == edited
+  })
+}
