@@ -2,6 +2,8 @@
 //
 // Runs the game on the terminal until the player quits.
 import cli
+import file_changes
+import file_details
 import io
 import screen_io { ScreenIo }
 import terminal
@@ -10,6 +12,15 @@ import ./calendar { DayNumber }
 import ./save_file { Unusable }
 import ./sitting { Sitting }
 import ./view
+
+// No code writes a file without saying what it expects to find there.
+claim never uses files except [
+  files.read,
+  file_details.resolve_link,
+  io.lock,
+  io.make_folders,
+  file_changes.Snapshot.replace_if_unchanged,
+]
 
 // A puzzle of ordering a runner's visits to mobile money kiosks.
 data Options {

@@ -4,6 +4,7 @@ import unix
 import extra/tui
 import server/scenarios { HostProcess, becomes_true, read_file, start_command, write_file }
 import ./main
+import ./town { clock_time }
 
 const home = "HOME=/home/ann"
 const file = "/home/ann/.local/state/cash-runner/progress"
@@ -508,5 +509,64 @@ test "an edited file is left alone until its old contents come back" with scenar
     write_file(file, edited)
     quit(game)
     expect read_file(file) == edited
+  })
+}
+
+// What may happen while a game runs. All but a key are done to the file from outside.
+type Step = key | replace_byte(at: u8, byte: u8) | cut_at(u8) | append(u8) | restore(u8) | delete
+
+// Twelve keys can't move a visit out of the day.
+type Steps = List<Step> where it.size <= 12
+
+// Day 1 is open, and the only progress is a plan to visit Amina.
+fn file_with_visit(slot: Int) -> List<u8> {
+  concat(["The Cash Runner progress, version 1\nopen 1\n\nday 1\nplan 1@{clock_time(slot)}\n"])
+}
+
+test "whatever is done to the file, a game replaces only what it last wrote" (steps: Steps)
+    with scenarios {
+  set_time_limit(120s)
+  scenarios.run(main.main, autostart: false, settings: [home], () => {
+    game = start()
+    _ = press(game, "\r1")
+    var slot = 1, written: List<List<u8>> = [file_with_visit(slot)]
+    var expected: List<u8>? = written[0]
+    for step in steps + [Step.key] {
+      var contents = copy written[written.size - 1]
+      match step {
+        :replace_byte(at, byte) => contents[Int(at) % contents.size] = byte
+        :cut_at(size) => contents.truncate(size)
+        :append(byte) => contents.push(byte)
+        :restore(back) => contents = written[written.size - 1 - Int(back) % written.size]
+        :delete => {
+          if expected is not none { scenarios.remove_file(file) }
+          expected = none
+          continue
+        }
+        :key => {
+          slot += 1
+          can_save = expected is none or expected == contents
+          if can_save {
+            expected = file_with_visit(slot)
+            written.push(file_with_visit(slot))
+          }
+
+          expect press(game, right).contains("Not saved") == not can_save
+          expect scenarios.read_file_bytes(file) == expected
+          continue
+        }
+      }
+
+      write_file(file, contents)
+      expected = contents
+    }
+
+    if written.last() == file_with_visit(slot) {
+      quit(game)
+    } else {
+      expect_quit_to_find_change(game)
+    }
+
+    expect scenarios.read_file_bytes(file) == expected
   })
 }
