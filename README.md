@@ -51,6 +51,12 @@ alone and exits with 1.
 If saving fails while you play, every screen says "Not saved" until a later change is saved, with
 all that was missed. q tries once more, and if that fails too, says why and exits with 1.
 
+If the file's contents have changed since this game last read or wrote them, as when you restore a
+backup, the game leaves it alone. That's a failed save, and saving resumes if the old contents come
+back. With nothing to save, q still exits with 0. The game checks just before it replaces the file,
+so a change in that very instant can be lost. So can one that a program then writes to the replaced
+file, because it still had that open.
+
 The file is text, which you can edit while no game is running:
 
     The Cash Runner progress, version 1
@@ -80,7 +86,7 @@ runner couldn't walk on that day is dropped.
 
 ## What's proved
 The proofs are about the game's rules and its state. They stop at the screen, the keyboard and
-the file. They also leave out one step: finding a day's own saved progress, when you first open
+the calls that read and write the file. They also leave out one step: finding a day's own saved progress, when you first open
 that day or its week after starting the game. That's only tested.
 
 **A day**
@@ -139,6 +145,8 @@ that day or its week after starting the game. That's only tested.
 - Whatever was read, a day's best score is what its best order earns on that day's puzzle, and it
   has the mark only if the mark was read and that score reaches the target. A plan or an order is
   dropped if the runner couldn't walk it.
+- The file is only written by a library call that first compares it with what the game expects. A
+  save expects no file, or contents that this game read at the start or set out to save itself.
 
 ## What's only tested
 - Which key makes which edit, step or change of day, and that r starts afresh, but not from the week
@@ -150,6 +158,8 @@ that day or its week after starting the game. That's only tested.
 - The file: that its text reads back as it was written, that a change is in it before it's shown,
   and that a second game is kept out. A simulated machine tries kills, power cuts and a failing disk
   during a save, and games that start together.
+- That a file that was changed from outside is then left alone. Generated edits, deletions and
+  restored copies come between keys, and a backup is restored at each step of a save.
 - That with 2,000 days kept, starting and each key take under a second.
 - That a day's number gives the same puzzle from one version to the next. The first 52 weeks
   and four later ones are pinned, and the compiler checks that inventing a puzzle uses no clock,

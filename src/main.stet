@@ -60,7 +60,7 @@ fn play(take start: Sitting) -> u8 {
   var sitting = start
   ending = run_on_screen(edit sitting) catch e { return refuse_terminal("{e}") }
   sitting.finish() catch e {
-    code = io.report(1, "cash-runner: your progress wasn't saved: {e}")
+    code = io.report(1, "cash-runner: your progress wasn't saved: {why_not_saved(e)}")
     if ending is :quit { return code }
   }
 
@@ -68,6 +68,10 @@ fn play(take start: Sitting) -> u8 {
     :quit => 0
     :interrupted => 130  // as a shell reports Ctrl-C
   }
+}
+
+fn why_not_saved(e: io.Error) -> LogLine {
+  if e.reason is :changed { "{e.path}: the file was changed outside the game" } else { "{e}" }
 }
 
 fn play_with_file(path: Path, day: DayNumber?) -> u8 {

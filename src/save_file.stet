@@ -1,4 +1,5 @@
 // The file that keeps the player's progress, which one game at a time may use.
+import file_changes
 import file_details
 import io
 import settings
@@ -35,7 +36,7 @@ pub fn make_folder(folder: Path) {
 // each save puts a new file at this name.
 pub fn lock(path: Path) -> io.Lock {
   // Some other file, named by mistake, shouldn't be left with a lock beside it.
-  _ = load(path)
+  _ = open(path)
 
   // A link shares the lock of the file that it leads to.
   io.lock("{file_details.resolve_link(path)}.lock", 0s) catch e {
@@ -43,21 +44,57 @@ pub fn lock(path: Path) -> io.Lock {
   }
 }
 
-// Returns none if there's no file yet.
-pub fn load(path: Path) -> Progress? {
-  contents = file_details.open_regular_file(path).read_all() catch e {
-    if e.reason is :missing { return none }
-    fail Unusable.failed("read it", e.reason)
-  }
+pub type SaveFile {
+  path: Path,
+  // What this game last read there, or wrote.
+  known: List<u8>?,
+  // What it has since failed to save. That may be in the file even so, as after a failed sync.
+  tried: List<u8>? = none,
+}
 
-  Progress.from_text(contents.utf8_lossy()) catch Malformed { line_number } {
+// The progress is none if there's no file yet.
+pub fn open(path: Path) -> (SaveFile, Progress?) {
+  found = read(path) catch e { fail Unusable.failed("read it", e.reason) }
+  contents = found else return (SaveFile { path, known: none }, none)
+  progress = Progress.from_text(contents.utf8_lossy()) catch Malformed { line_number } {
     fail Unusable.not_progress(line_number)
   }
+
+  (SaveFile { path, known: contents }, progress)
 }
 
-pub fn create(path: Path, progress: Progress) {
-  save(path, progress) catch e { fail Unusable.failed("make it", e.reason) }
+// Returns none if the file is missing.
+fn read(path: Path) -> List<u8>? {
+  file_details.open_regular_file(path).read_all() catch io.Error { reason: :missing, .. } { none }
 }
 
-// After a crash or a failure, the file is either as it was or all new.
-pub fn save(path: Path, progress: Progress) { io.save(path, progress.to_text()) }
+pub fn SaveFile.create(edit self, progress: Progress) {
+  @save(progress) catch e { fail Unusable.failed("make it", e.reason) }
+}
+
+// Fails with `changed` if the file has contents that aren't this game's. After a crash or a
+// failure, the file is either as it was or all new.
+pub fn SaveFile.save(edit self, progress: Progress) {
+  claim before file_changes.Snapshot.replace_if_unchanged(expected, _, _, _) {
+    expected.bytes is none or expected.bytes == old @known or expected.bytes == old @tried
+  }
+
+  // Finding somebody else's contents doesn't make them this game's, to be replaced next time.
+  claim every contents in [@known, @tried] {
+    contents is none
+      or contents == old @known
+      or contents == old @tried
+      or contents == progress.to_text().into_bytes()
+  }
+
+  found = read(@path)
+  if found is not none {
+    if found != @known and found != @tried { fail io.error(@path, :changed) }
+    @known = found
+  }
+
+  contents = progress.to_text().into_bytes()
+  @tried = contents
+  file_changes.Snapshot { bytes: found }.replace_if_unchanged(@path, contents)
+  (@known, @tried) = (contents, none)
+}

@@ -2,7 +2,7 @@
 import ./app { App }
 import ./calendar { DayNumber }
 import ./progress { Progress, Record }
-import ./save_file
+import ./save_file { SaveFile }
 
 // A day's progress changes only while it's open, so this is enough to notice any change. The
 // record has a playback's score from the start, but the player sees `best` change at closing.
@@ -12,40 +12,41 @@ fn snapshot_of(app: App) -> Snapshot {
   Snapshot { open_day: app.number, record: app.game.record(), best: app.game.best?.score }
 }
 
-// There's no `path` with --no-save. `last_tried` is from the latest save, even one that failed.
-pub type Sitting { pub app: App, path: Path?, last_tried: Snapshot }
+// There's no `file` with --no-save. `last_tried` is from the latest save, even one that failed.
+pub type Sitting { pub app: App, file: SaveFile?, last_tried: Snapshot }
 
 pub fn Sitting.without_file(day: DayNumber?) -> Sitting {
   app = App.new(day else 1)
-  Sitting { last_tried: snapshot_of(app), app, path: none }
+  Sitting { last_tried: snapshot_of(app), app, file: none }
 }
 
 // Resumes from the file, or makes it. The caller has to hold its lock.
 pub fn Sitting.with_file(path: Path, day: DayNumber?) -> Sitting {
-  saved = save_file.load(path) else {
-    fresh = Sitting { ..Sitting.without_file(day), path }
-    save_file.create(path, fresh.app.progress())
-    return fresh
+  var (file, found) = save_file.open(path)
+  saved = found else {
+    fresh = Sitting.without_file(day)
+    file.create(fresh.app.progress())
+    return Sitting { ..fresh, file }
   }
 
   var app = App.new(day else saved.open_day, saved.days)
   app.is_reading_help = false
 
   // If --day has opened another day, that's the first change.
-  Sitting { last_tried: Snapshot { ..snapshot_of(app), open_day: saved.open_day }, app, path }
+  Sitting { last_tried: Snapshot { ..snapshot_of(app), open_day: saved.open_day }, app, file }
 }
 
 pub fn Sitting.save_any_change(edit self) {
-  path = @path else return
+  edit file = @file else return
   now = snapshot_of(@app)
   if now == @last_tried { return }
   @last_tried = now
   @app.is_saved = true
-  save_file.save(path, @app.progress()) catch _ { @app.is_saved = false }
+  file.save(@app.progress()) catch _ { @app.is_saved = false }
 }
 
 // Tries once more if anything isn't in the file, and fails if it still isn't.
-pub fn Sitting.finish(self) {
-  path = @path else return
-  if not @app.is_saved or snapshot_of(@app) != @last_tried { save_file.save(path, @app.progress()) }
+pub fn Sitting.finish(edit self) {
+  edit file = @file else return
+  if not @app.is_saved or snapshot_of(@app) != @last_tried { file.save(@app.progress()) }
 }

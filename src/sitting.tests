@@ -1,5 +1,6 @@
 // These tests start the real main again and again on one simulated machine.
 import file_details
+import sim
 import unix
 import extra/tui
 import server/scenarios { HostProcess, becomes_true, read_file, start_command, write_file }
@@ -568,5 +569,42 @@ test "whatever is done to the file, a game replaces only what it last wrote" (st
     }
 
     expect scenarios.read_file_bytes(file) == expected
+  })
+}
+
+test "a save that fails after it reached the file doesn't stop the next one" with scenarios {
+  scenarios.run(main.main, autostart: false, settings: [home], () => {
+    game = start()
+    _ = press(game, "\r1")
+
+    // The first sync is of the new contents, and the second is of their name.
+    scenarios.main_host().edit_disk((edit disk) => disk.syncs_before_failure = 1)
+    expect press(game, right).contains("Not saved") and saved_text().contains("plan 1@09:00")
+    expect press(game, right).contains("Not saved") and saved_text().contains("plan 1@09:00")
+    scenarios.main_host().edit_disk((edit disk) => disk.syncs_before_failure = none)
+    expect not press(game, right).contains("Not saved") and saved_text().contains("plan 1@10:00")
+    quit(game)
+  })
+}
+
+test "a backup that's restored during a save is never replaced by a later one" with scenarios {
+  scenarios.run(main.main, autostart: false, settings: [home], () => {
+    game = start()
+    _ = press(game, "\r1")
+    operation = each(1..=30)
+    (_, restore) = sim.pause_at_file_operation(
+      operation,
+      1m,
+      () => press(game, right),
+      _ => write_file(file, file_with_visit(9)),
+    )
+
+    if operation == 30 { expect restore is none }  // So no operation was left out.
+
+    // It's lost only if it comes between the save's last look at the file and its rename.
+    is_kept = scenarios.read_file_bytes(file) == file_with_visit(9)
+    if operation <= 10 { expect is_kept }
+    expect press(game, right).contains("Not saved") == is_kept
+    expect scenarios.read_file_bytes(file) == file_with_visit(if is_kept { 9 } else { 3 })
   })
 }
