@@ -1,5 +1,6 @@
 // These tests start the real main again and again on one simulated machine.
 import file_details
+import io
 import sim
 import unix
 import extra/tui
@@ -606,5 +607,37 @@ test "a backup that's restored during a save is never replaced by a later one" w
     if operation <= 10 { expect is_kept }
     expect press(game, right).contains("Not saved") == is_kept
     expect scenarios.read_file_bytes(file) == file_with_visit(if is_kept { 9 } else { 3 })
+  })
+}
+
+test "a file that was deleted is written again on quitting" with scenarios {
+  scenarios.run(main.main, autostart: false, settings: [home], () => {
+    game = start()
+    _ = press(game, "\r{amina}{and_baraka_1500}{play}")
+    scenarios.remove_file(file)
+    if each(true, false) {
+      quit(game)
+    } else {
+      game.signal(:term)
+      expect game.wait_for_exit(1s) == 143
+    }
+
+    expect_monday_solved()
+  })
+}
+
+fn change_disk(change: fn() fails io.Error) {
+  scenarios.main_host().run_function(() => change() catch e { panic("{e}") })
+}
+
+test "if the folder of a --save file was deleted, q says so" with scenarios {
+  scenarios.run(main.main, autostart: false, () => {
+    change_disk(() => io.make_folders("games"))
+    game = start("--save games/mine")
+    _ = press(game, "\r{amina}{and_baraka_1500}{play}")
+    change_disk(() => io.remove_tree("games"))
+    game.type_text("q")
+    expect game.wait_for_exit(1s) == 1
+    expect has_all(screen(game), ["wasn't saved", "games/mine", "no such file"])
   })
 }
