@@ -641,3 +641,83 @@ test "if the folder of a --save file was deleted, q says so" with scenarios {
     expect has_all(screen(game), ["wasn't saved", "games/mine", "no such file"])
   })
 }
+
+// Every way of quitting that saves, with its exit code when the last save works and when it fails.
+table Exit | code: Int | failure_code: Int {
+  q        | 0         | 1
+  ctrl_c   | 130       | 130
+  sigint   | 130       | 130
+  sigterm  | 143       | 143
+  sighup   | 129       | 129
+}
+
+// Returns the exit code.
+fn leave(game: HostProcess, exit: Exit) -> Int? {
+  match exit {
+    :q => game.type_text("q")
+    :ctrl_c => game.type_text("\x03")
+    :sigint => game.signal(:int)
+    :sigterm => game.signal(:term)
+    :sighup => game.signal(:hup)
+  }
+
+  game.wait_for_exit(1s)
+}
+
+// The lines that the game printed after it put the terminal back.
+fn parting_lines(game: HostProcess) -> List<Text> {
+  after = game.terminal_output().cut_text("\x1b[?1049l").1 else panic("it didn't leave its screen")
+  after.lines().filter_map(line => Text(try line.cut_text("cash-runner: ").1))
+}
+
+table Loss             | can_be_mended: Bool {
+  file_deleted         | true
+  folders_deleted      | true
+  deleted_on_full_disk | false
+  file_now_a_folder    | false
+  folder_now_a_file    | false
+}
+
+fn lose_file(loss: Loss) {
+  scenarios.remove_file(file)
+  match loss {
+    :file_deleted => {}
+    :folders_deleted => change_disk(() => io.remove_tree("/home/ann/.local"))
+    :deleted_on_full_disk => scenarios.set_disk_fault(:full)
+    :file_now_a_folder => change_disk(() => io.make_folders(file))
+    :folder_now_a_file => {
+      change_disk(() => io.remove_tree("/home/ann/.local"))
+      write_file("/home/ann/.local", "")
+    }
+  }
+}
+
+test "however the file is lost, every way of quitting leaves all of it or says why not"
+    with scenarios {
+  set_time_limit(120s)
+  scenarios.run(main.main, autostart: false, settings: [home], () => {
+    (loss, exit) = (each(Loss.all), each(Exit.all))
+    saved = "The Cash Runner progress, version 1\nopen 1\n\nday 1\nhints 1\n\nday 90\nhints 2\n"
+    write_file(file, saved)
+    game = start()
+    lose_file(loss)
+    if loss.can_be_mended {
+      expect leave(game, exit) == exit.code and parting_lines(game).is_empty()
+      expect read_file(file) == saved
+    } else {
+      expect leave(game, exit) == exit.failure_code
+      expect parting_lines(game) is [line] and has_all(line, ["wasn't saved", file])
+    }
+  })
+}
+
+test "however the file is lost, a change writes it again or says that it couldn't" with scenarios {
+  scenarios.run(main.main, autostart: false, settings: [home], () => {
+    game = start()
+    _ = press(game, "\r1")
+    loss = each(Loss.all)
+    lose_file(loss)
+    expect press(game, right).contains("Not saved") == not loss.can_be_mended
+    if loss.can_be_mended { expect scenarios.read_file_bytes(file) == file_with_visit(2) }
+  })
+}
