@@ -23,7 +23,7 @@
 13. A day is marked unaided only if I reached its target before asking for any of its hints.
 14. After r, the day has no plan, hints or last run on the screen, also once I've quit and started again.
 15. r never costs me a best order, a score or a star, and touches no other day.
-16. A game never overwrites progress that it hasn't read.
+16. A game never overwrites progress that it hasn't read, and quitting leaves me a file or says why not.
 
 ## Other rules
 - The player chooses only where and when to visit. The runner decides the amounts, by evening out
@@ -60,6 +60,8 @@
   on the timeline. The help opens by itself only when there's no file yet.
 - After a failed save, the next try is at the next change or on quitting. If that last try fails,
   the game says why. q then exits with 1, and Ctrl-C or a signal exits as it always does.
+- A save makes the game's own folders again if they were deleted, but never a `--save` file's. A
+  folder in the file's place counts as a missing file that can't be written.
 - A save that failed may still have reached the file. Finding it there doesn't count as a change from
   outside the game.
 - If a kept best order is dropped, or scores less than the order last played, that order becomes the

@@ -49,7 +49,9 @@ If the file can't be read or made, isn't a progress file or is in use, the game 
 alone and exits with 1.
 
 If saving fails while you play, every screen says "Not saved" until a later change is saved, with
-all that was missed. q tries once more, and if that fails too, says why and exits with 1.
+all that was missed. q tries once more, and if that fails too, says why and exits with 1. A file
+that has gone missing is written again in full at the next change, or when you quit by q, Ctrl-C or
+a signal such as SIGTERM. If it can't be, that's a failed save too.
 
 If the file's contents have changed since this game last read or wrote them, as when you restore a
 backup, the game leaves it alone. That's a failed save, and saving resumes if the old contents come
@@ -160,6 +162,7 @@ that day or its week after starting the game. That's only tested.
   during a save, and games that start together.
 - That a file that was changed from outside is then left alone. Generated edits, deletions and
   restored copies come between keys, and a backup is restored at each step of a save.
+- That quitting leaves a file or says why not, for five ways to quit and five ways to lose the file.
 - That with 2,000 days kept, starting and each key take under a second.
 - That a day's number gives the same puzzle from one version to the next. The first 52 weeks
   and four later ones are pinned, and the compiler checks that inventing a puzzle uses no clock,

@@ -74,9 +74,9 @@ fn why_not_saved(e: io.Error) -> LogLine {
   if e.reason is :changed { "{e.path}: the file was changed outside the game" } else { "{e}" }
 }
 
-fn play_with_file(path: Path, day: DayNumber?) -> u8 {
+fn play_with_file(path: Path, own_folder: Path?, day: DayNumber?) -> u8 {
   _lock = save_file.lock(path) catch e { return refuse_file(path, e) }
-  play(Sitting.with_file(path, day) catch e { return refuse_file(path, e) })
+  play(Sitting.with_file(path, own_folder, day) catch e { return refuse_file(path, e) })
 }
 
 fn refuse_terminal(reason: LogLine) -> u8 {
@@ -94,10 +94,10 @@ pub fn main() -> u8 {
   }
 
   if options.no_save { return play(Sitting.without_file(options.day)) }
-  if options.save is some(file) { return play_with_file(file.path(), options.day) }
+  if options.save is some(file) { return play_with_file(file.path(), none, options.day) }
 
   folder = save_file.default_folder() catch e { return io.report(1, "cash-runner: {e}") }
   path: Path = "{folder}/progress"
   save_file.make_folder(folder) catch e { return refuse_file(path, e) }
-  play_with_file(path, options.day)
+  play_with_file(path, folder, options.day)
 }

@@ -36,7 +36,7 @@ pub fn make_folder(folder: Path) {
 // each save puts a new file at this name.
 pub fn lock(path: Path) -> io.Lock {
   // Some other file, named by mistake, shouldn't be left with a lock beside it.
-  _ = open(path)
+  _ = open(path, none)
 
   // A link shares the lock of the file that it leads to.
   io.lock("{file_details.resolve_link(path)}.lock", 0s) catch e {
@@ -46,6 +46,8 @@ pub fn lock(path: Path) -> io.Lock {
 
 pub type SaveFile {
   path: Path,
+  // The folder to make again if it's gone. A --save file has none, since its folder has to exist.
+  own_folder: Path?,
   // What this game last read there, or wrote.
   known: List<u8>?,
   // What it has since failed to save. That may be in the file even so, as after a failed sync.
@@ -53,20 +55,22 @@ pub type SaveFile {
 }
 
 // The progress is none if there's no file yet.
-pub fn open(path: Path) -> (SaveFile, Progress?) {
+pub fn open(path: Path, own_folder: Path?) -> (SaveFile, Progress?) {
   found = read(path) catch e { fail Unusable.failed("read it", e.reason) }
-  contents = found else return (SaveFile { path, known: none }, none)
+  contents = found else return (SaveFile { path, own_folder, known: none }, none)
   progress = Progress.from_text(contents.utf8_lossy()) catch Malformed { line_number } {
     fail Unusable.not_progress(line_number)
   }
 
-  (SaveFile { path, known: contents }, progress)
+  (SaveFile { path, own_folder, known: contents }, progress)
 }
 
 // Returns none if the file is missing.
 fn read(path: Path) -> List<u8>? {
   file_details.open_regular_file(path).read_all() catch io.Error { reason: :missing, .. } { none }
 }
+
+pub fn SaveFile.exists(self) -> Bool { io.stat(@path)?.kind == :file }
 
 pub fn SaveFile.create(edit self, progress: Progress) {
   @save(progress) catch e { fail Unusable.failed("make it", e.reason) }
@@ -91,6 +95,8 @@ pub fn SaveFile.save(edit self, progress: Progress) {
   if found is not none {
     if found != @known and found != @tried { fail io.error(@path, :changed) }
     @known = found
+  } else if @own_folder is some(folder) {
+    io.make_folders(folder) catch e { fail io.error(@path, e.reason) }
   }
 
   contents = progress.to_text().into_bytes()

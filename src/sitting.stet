@@ -21,8 +21,8 @@ pub fn Sitting.without_file(day: DayNumber?) -> Sitting {
 }
 
 // Resumes from the file, or makes it. The caller has to hold its lock.
-pub fn Sitting.with_file(path: Path, day: DayNumber?) -> Sitting {
-  var (file, found) = save_file.open(path)
+pub fn Sitting.with_file(path: Path, own_folder: Path?, day: DayNumber?) -> Sitting {
+  var (file, found) = save_file.open(path, own_folder)
   saved = found else {
     fresh = Sitting.without_file(day)
     file.create(fresh.app.progress())
@@ -45,8 +45,10 @@ pub fn Sitting.save_any_change(edit self) {
   file.save(@app.progress()) catch _ { @app.is_saved = false }
 }
 
-// Tries once more if anything isn't in the file, and fails if it still isn't.
+// Tries once more if anything isn't in the file or the file is gone, and fails if that's still so.
 pub fn Sitting.finish(edit self) {
   edit file = @file else return
-  if not @app.is_saved or snapshot_of(@app) != @last_tried { file.save(@app.progress()) }
+  if not @app.is_saved or snapshot_of(@app) != @last_tried or not file.exists() {
+    file.save(@app.progress())
+  }
 }
