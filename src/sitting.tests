@@ -721,3 +721,37 @@ test "however the file is lost, a change writes it again or says that it couldn'
     if loss.can_be_mended { expect scenarios.read_file_bytes(file) == file_with_visit(2) }
   })
 }
+
+const escape = "\x1b"
+
+test "Alt with a key changes neither the plan nor the hints" with scenarios {
+  scenarios.run(main.main, autostart: false, settings: [home], () => {
+    game = start()
+    plan = press(game, "\r{amina}{play}{and_baraka_1500}")
+    saved = saved_text()
+    for key in "bhrcxnq1\r\x7f".chars {
+      expect press(game, "{escape}{key}") == plan and read_file(file) == saved
+    }
+
+    expect game.exit_code() is none and press(game, play).contains("★★★ Best 12 unaided")
+    quit(game)
+  })
+}
+
+test "Alt-b acts as Esc, but b counts 0.2 s after Esc" with scenarios {
+  scenarios.run(main.main, autostart: false, settings: [home], () => {
+    game = start()
+    expect press(game, "\r{amina}{and_baraka_1500}{play}x\r").contains("So far")
+    plan = press(game, "{escape}b")
+    expect has_all(plan, ["Runner 1 of 2", "Visit 1: Amina at 10:00"])
+    for key in ["w", "?"] {
+      expect press(game, key) != plan and press(game, "{escape}b") == plan
+    }
+
+    game.type_text("w{escape}")
+    scenarios.wait(200ms)
+    expect has_all(press(game, "b"), ["Runner 2 of 2", "Visit 2: Baraka at 15:00"])
+    expect press(game, "xx").contains("Runner 0 of 2")
+    quit(game)
+  })
+}
