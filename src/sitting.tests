@@ -755,3 +755,39 @@ test "Alt-b acts as Esc, but b counts 0.2 s after Esc" with scenarios {
     quit(game)
   })
 }
+
+// A terminal shows all that it has been sent, so this reads each byte just once.
+fn press_on(edit pane: tui.Pane, game: HostProcess, keys: Str) -> Text {
+  seen = game.terminal_output().size
+  game.type_text(keys)
+  scenarios.wait(200ms)
+  _ = pane.push(game.terminal_output().bytes[seen..])
+  pane.frame(0).text()
+}
+
+test "on every screen, Alt with any character, Enter, Tab or Backspace does just what Esc does"
+    with scenarios {
+  set_time_limit(120s)
+  scenarios.run(main.main, autostart: false, settings: [home], () => {
+    game = start()
+    var pane = tui.Pane.new(80, 24, 0)
+    _ = pane.push(game.terminal_output().bytes)
+
+    // The plan isn't the best order, so that b would change it.
+    _ = press_on(edit pane, game, "\r{amina}{play}2")
+    opening = each("", "\r", "\r\r", "w{down}", "?")
+    _ = press_on(edit pane, game, opening)
+    expected = press_on(edit pane, game, escape)
+    saved = saved_text()
+
+    var keys: List<Text> = ["\r", "\t", "\x7f", "\x08", "é", "{escape}b"]
+    for byte in u8(' ')..=u8('~') { keys.push("{Char(byte)}") }
+    for key in keys {
+      _ = press_on(edit pane, game, opening)
+      expect (key, press_on(edit pane, game, escape + key)) == (key, expected)
+      expect read_file(file) == saved
+    }
+
+    quit(game)
+  })
+}
