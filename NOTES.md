@@ -24,6 +24,7 @@
 14. After r, the day has no plan, hints or last run on the screen, also once I've quit and started again.
 15. r never costs me a best order, a score or a star, and touches no other day.
 16. A game never overwrites progress that it hasn't read, and quitting leaves me a file or says why not.
+17. Alt with a letter never changes my plan or my hints.
 
 ## Other rules
 - The player chooses only where and when to visit. The runner decides the amounts, by evening out
@@ -44,7 +45,7 @@
   key. If that would push one out of the day, the edit is refused with a reason.
 - While you plan, the timeline shows the day as it was last played, or with no visits at first and
   after r. So the amount beside a visit's @ or a hint's ? is from that run, and isn't a forecast.
-- Esc counts however soon the next key follows it, so Alt with a letter acts as Esc and that letter.
+- Alt with any key acts as Esc alone, including the arrows, Delete and Ctrl-Z. But Ctrl-C always quits.
 - A day's number always gives the same puzzle. Every day is open from the start.
 - On a tie, the earlier order stays the best. With no score yet, b is refused with a reason.
 - Later hints don't remove the unaided mark. In the week, it's shown in place of their number.

@@ -39,6 +39,11 @@ plan. On either screen, n and p change the day, w shows the week, ? explains the
 In the week, ↑ and ↓ select a day, ← and → change the week, Enter opens the selected day and Esc
 goes back to the plan.
 
+A terminal sends Alt-b just as it sends Esc and b together. So on every screen, a character, Enter,
+Tab or Backspace that arrives together with an Esc before it is dropped, and the Esc still counts.
+Alt with an arrow key acts as Esc too. A key that comes 0.2 s after Esc acts as usual. On a slow
+connection, a key whose pieces arrive far apart may be misread as other keys.
+
 To solve day 1, collect from Amina at 10:00 and deliver to Baraka at 15:00.
 
 ## Your progress
@@ -169,7 +174,8 @@ that day or its week after starting the game. That's only tested.
   file or real randomness.
 - That inventing a day's puzzle comes to an end. The proofs about puzzles and your progress assume
   that it does. A target needn't be the best possible score, and a few Sundays' can be beaten.
-- Starting and quitting, and that two keys that arrive together both count.
+- Starting and quitting, and that two keys that arrive together both count, unless the first is Esc.
+  Alt with each ASCII character, Enter, Tab and Backspace is compared with Esc on every screen.
 
 Indexes and sums that aren't proved safe, most of them in drawing and in inventing a puzzle, are
 checked as the game runs.

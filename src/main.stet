@@ -37,12 +37,17 @@ const time_to_stop = 5s
 // Takes over the terminal, runs the view until it ends, and then puts the terminal back.
 fn run_on_screen(edit sitting: Sitting) -> ui.Ending {
   (ending, received) = terminal.full_screen(time_to_stop, screen => with ScreenIo = screen.io() {
-    // Without the mouse, the terminal's own text selection still works. Without Alt, an Esc that
-    // arrives together with the next key is still an Esc.
+    // Without the mouse, the terminal's own text selection still works.
     ui.run(
       edit sitting,
-      ui.Options { uses_mouse: false, uses_alt: false },
+      ui.Options { uses_mouse: false },
       (edit draft, edit provider) => with ui.View = edit provider {
+        // This is how Ctrl-C arrives just after an Esc, and `run` wouldn't stop for it.
+        if ui.is_pressed(:char('c'), mods: :ctrl_alt) {
+          draft.is_interrupted = true
+          ui.quit()
+        }
+
         // The view draws before it handles a key, and then runs again, so whatever it draws has
         // been through here.
         draft.save_any_change()
@@ -53,7 +58,7 @@ fn run_on_screen(edit sitting: Sitting) -> ui.Ending {
 
   // If a signal stopped the program, it exits by that signal once main has returned.
   if received is some(signal) { Signals.exit_with_signal(signal) }
-  ending
+  if sitting.is_interrupted { :interrupted } else { ending }
 }
 
 fn play(take start: Sitting) -> u8 {

@@ -34,12 +34,12 @@ test "q quits, and the terminal is put back" {
   expect last_screen().contains("Day 1")
 }
 
-test "Esc and a key that arrives with it both count" {
+test "Esc counts, and a key that arrives with it is dropped" {
   run_as_written()
   Stdin.after(1s, "\r\r")
   Stdin.after(2s, "\x1b2")
   Stdin.after(3s, "q")
-  expect main() == 0 and last_screen().contains("Visit 1: Baraka")
+  expect main() == 0 and last_screen().contains("Press a kiosk's number")
 }
 
 table Press | sent: Str {
@@ -57,27 +57,28 @@ table Press | sent: Str {
   right     | "\x1b[C"
 }
 
-test "any two keys that arrive together do what they would one at a time" {
+test "any two keys that arrive together do what they would one at a time, except after Esc" {
   run_as_written()
   set_time_limit(120s)
   start_playing: List<Press> = [:enter, :digit, :enter]
-  var app = App.new(1), session = ui.Session.new((80, 24)), expected = "", together = ""
-  for press in start_playing + [each(Press.all), each(Press.all)] {
+  var app = App.new(1), session = ui.Session.new((80, 24)), expected = ""
+  (first, second) = (each(Press.all), each(Press.all))
+  is_dropped = first is :escape and second is not :escape
+  for press in start_playing + [first] + if is_dropped { [] } else { [second] } {
     session.send_keys(press.sent)
     frame = session.render((edit provider) => with ui.View = edit provider { view.show(edit app) })
     expected = frame.text()
-    together.add(press.sent)
   }
 
   // This stops before a playback's first step, since no time has passed for the session.
-  Stdin.after(1s, together)
+  Stdin.after(1s, (start_playing + [first, second]).map(press => press.sent).join(""))
   Stdin.after(1100ms, "\x03")
   expect main() == 130 and last_screen() == expected
 }
 
-test "Ctrl-C isn't a success" {
+test "Ctrl-C isn't a success, and counts even together with an Esc" {
   run_as_written()
-  Stdin.after(1s, "\x03")
+  Stdin.after(1s, each("", "\r", "\r\r", "\rw") + each("\x03", "\x1b\x03"))
   expect main() == 130
 }
 

@@ -13,7 +13,12 @@ fn snapshot_of(app: App) -> Snapshot {
 }
 
 // There's no `file` with --no-save. `last_tried` is from the latest save, even one that failed.
-pub type Sitting { pub app: App, file: SaveFile?, last_tried: Snapshot }
+pub type Sitting {
+  pub app: App,
+  pub is_interrupted: Bool = false,
+  file: SaveFile?,
+  last_tried: Snapshot,
+}
 
 pub fn Sitting.without_file(day: DayNumber?) -> Sitting {
   app = App.new(day else 1)

@@ -12,6 +12,7 @@ const home = "HOME=/home/ann"
 const file = "/home/ann/.local/state/cash-runner/progress"
 const help_text = "A kiosk holds cash"
 
+const escape = "\x1b"
 const up = "\x1b[A"
 const down = "\x1b[B"
 const right = "\x1b[C"
@@ -387,7 +388,8 @@ test "after r, hints are counted from the first again" with scenarios {
 
     row = "> Day 2: Tuesday, early bus Target 22 not played"
     expect week_rows(press(game, "hrw"))[1] == row
-    expect press(game, "\x1bh") == one_hint
+    _ = press(game, escape)
+    expect press(game, "h") == one_hint
     expect week_rows(press(game, "w"))[1] == "{row} 1 hint"
     quit(game)
   })
@@ -721,8 +723,6 @@ test "however the file is lost, a change writes it again or says that it couldn'
     if loss.can_be_mended { expect scenarios.read_file_bytes(file) == file_with_visit(2) }
   })
 }
-
-const escape = "\x1b"
 
 test "Alt with a key changes neither the plan nor the hints" with scenarios {
   scenarios.run(main.main, autostart: false, settings: [home], () => {

@@ -15,7 +15,7 @@ const screen_rows = 24
 const game_name = " The Cash Runner  "
 const not_saved = Run { text: " Not saved  ", style: styles.turned_away }
 const scores_width = " ★★★ Best 99  Target 99 ".char_count()
-const closing_keys: List<Key> = [:enter, :escape, :char(' '), :char('?')]
+const closing_keys: List<Key> = [:enter, :char(' '), :char('?')]
 
 // This runs again after every key or timer, so the state changes only inside a handler.
 pub fn show(edit app: App) {
@@ -53,6 +53,7 @@ fn game_screen(edit app: App) {
       if ui.is_pressed(key) { app.is_reading_help = false }
     }
 
+    if widgets.is_escape_pressed() { app.is_reading_help = false }
     return
   }
 

@@ -57,7 +57,7 @@ fn after_input(playback: Playback, events: [Event]) -> Playback? {
 
   var next = playback
   is_over = playback.is_over(events)
-  if ui.is_pressed(:escape) { return none }
+  if widgets.is_escape_pressed() { return none }
   if ui.is_pressed(:enter) {
     return if is_over { none } else { Playback.at_end(events) }
   }

@@ -43,7 +43,7 @@ pub fn show(edit app: App, selected: DayNumber) {
   }
 
   if ui.is_pressed(:enter) { app.leave_week(selected) }
-  if ui.is_pressed(:escape) { app.leave_week(app.number) }
+  if widgets.is_escape_pressed() { app.leave_week(app.number) }
 }
 
 // Returns none at the ends of the week, and beyond the first or the last week.

@@ -8,6 +8,18 @@ import ./route { Activity }
 import ./styles
 import ./town { Place, Slot, Town, Visit, clock_time, starting_place }
 
+// A terminal sends Alt with a key just as it sends Esc and that key together. So every screen takes
+// either for Esc alone, by asking this in place of `ui.is_pressed(:escape)`.
+pub fn is_escape_pressed() -> Bool {
+  var has_alt = false
+  ui.on_event(event => {
+    has_alt = event is :key(_, mods) and mods.has_alt
+    has_alt
+  })
+
+  ui.is_pressed(:escape) or has_alt
+}
+
 // A row that lists keys, each with what it does.
 pub fn key_row(keys: [(Str, Str)]) {
   ui.styled_text(
