@@ -791,3 +791,38 @@ test "on every screen, Alt with any character, Enter, Tab or Backspace does just
     quit(game)
   })
 }
+
+const day_1_open = "The Cash Runner progress, version 1\nopen 1\n"
+
+test "quitting lists the lines that were dropped, and only once" with scenarios {
+  scenarios.run(main.main, autostart: false, settings: [home], () => {
+    monday = "day 1\nlast 1@10:00 2@15:30\nbest 1@10:00 2@15:15\nunaided\n"
+    tuesday = "day 2\nplan 1@10:00 2@10:00\nhints 1\n"
+    write_file(file, day_1_open + monday + tuesday)
+    first = start()
+    expect screen(first).contains("★★☆ Best 11")
+    for key in ["w", escape, "1"] { _ = press(first, key) }
+    exit = each(Exit.all)
+    expect leave(first, exit) == exit.code
+    expect parting_lines(first) == [
+      "dropped from day 1: best 1@10:00 2@15:15",
+      "dropped from day 1: unaided",
+      "dropped from day 2: plan 1@10:00 2@10:00",
+    ]
+    expect first.stderr().lines().size == 3 and saved_text().ends_with("day 2\nhints 1\n")
+
+    second = start()
+    quit(second)
+    expect second.stderr() == ""
+  })
+}
+
+test "a line that's dropped from a day that wasn't looked at is listed too" with scenarios {
+  scenarios.run(main.main, autostart: false, settings: [home], () => {
+    write_file(file, day_1_open + "day 9\nbest 1@10:15\n")
+    game = start()
+    _ = press(game, "1")
+    quit(game)
+    expect parting_lines(game) == ["dropped from day 9: best 1@10:15"]
+  })
+}
