@@ -826,3 +826,64 @@ test "a line that's dropped from a day that wasn't looked at is listed too" with
     expect parting_lines(game) == ["dropped from day 9: best 1@10:15"]
   })
 }
+
+// What an order's line may have. The first four can be walked on day 1, and earn 0 to 3 stars.
+table Typed     | visits: Str {
+  no_visits     | ""
+  amina         | " 1@10:00"
+  nearly        | " 1@10:00 2@15:30"
+  solution      | " 1@10:00 2@15:00"
+  no_such_time  | " 1@10:00 2@15:15"
+  no_such_kiosk | " 0@10:00"
+  not_in_town   | " 9@10:00"
+  too_soon      | " 1@10:00 2@10:00"
+  too_many      | " 1@09:00 1@10:00 1@11:00 1@12:00 1@13:00 1@14:00 1@15:00"
+}
+
+data TypedDay { plan: Typed?, last: Typed?, best: Typed?, is_unaided: Bool }
+
+fn TypedDay.lines(self) -> List<Text> {
+  var lines = List<Text>()
+  if @plan is some(order) and order is not :no_visits { lines.push("plan{order.visits}") }
+  if @last is some(order) { lines.push("last{order.visits}") }
+  if @best is some(order) { lines.push("best{order.visits}") }
+  if @is_unaided { lines.push("unaided") }
+  lines
+}
+
+// The lines that the file now has for a day.
+fn saved_lines(day: Int) -> List<Text> {
+  text = saved_text()
+  rest = text.cut_text("\nday {day}\n").1 else return []
+  rest.cut_text("\n\n").0.lines().map(line => Text(line))
+}
+
+// Day 1 is opened, day 2 is opened or not, and day 10 never is.
+test "whatever the file had, quitting lists just the orders and marks that it no longer has" (
+  first: TypedDay,
+  second: TypedDay,
+  tenth: TypedDay,
+  opens_second: Bool,
+) with scenarios {
+  set_time_limit(120s)
+  scenarios.run(main.main, autostart: false, settings: [home], () => {
+    days = [(1, first), (2, second), (10, tenth)]
+    var text = copy day_1_open
+    for (number, day) in days.reversed() { text.add("day {number}\n{day.lines().join("\n")}\n") }
+    write_file(file, text)
+
+    // The hint makes it save, and changes none of those lines.
+    game = start()
+    _ = press(game, if opens_second { "nh" } else { "h" })
+    quit(game)
+
+    var expected = List<Text>()
+    for (number, day) in days {
+      for line in day.lines() {
+        if not saved_lines(number).has(line) { expected.push("dropped from day {number}: {line}") }
+      }
+    }
+
+    expect parting_lines(game) == expected
+  })
+}
