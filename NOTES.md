@@ -25,6 +25,7 @@
 15. r never costs me a best order, a score or a star, and touches no other day.
 16. A game never overwrites progress that it hasn't read, and quitting leaves me a file or says why not.
 17. Alt with a letter never changes my plan or my hints.
+18. The game never drops a kept order or mark without telling me when I quit.
 
 ## Other rules
 - The player chooses only where and when to visit. The runner decides the amounts, by evening out
@@ -66,7 +67,9 @@
 - A save that failed may still have reached the file. Finding it there doesn't count as a change from
   outside the game.
 - If a kept best order is dropped, or scores less than the order last played, that order becomes the
-  best. A kept mark is dropped unless the best order reaches the target. A kept number of hints
-  that is more than the day has means all of them.
+  best. Either way, the `best` line is listed as dropped. A kept mark is dropped unless the best order
+  reaches the target. A kept number of hints that is more than the day has means all of them.
+- A dropped line is listed even if no save has removed it from the file yet. An order with a visit
+  that no day could have, such as one at 15:15, is dropped and listed whether or not I look at its day.
 - A hint that was never saved, like any such change, is forgotten at the next start.
 - With 2,000 days kept, starting and each key take under a second.

@@ -89,7 +89,15 @@ of each of the lines below. Any other line that isn't blank means that it isn't 
 | `unaided` | Nothing more. The day has that mark, if its best order reaches the target |
 
 It has no scores, since the game plays each order again to find those. An order or a plan that the
-runner couldn't walk on that day is dropped.
+runner couldn't walk on that day is dropped, and the next save leaves it out. When you quit, the
+game prints each `plan`, `last`, `best` or `unaided` line that it dropped on standard error, in order
+of day, so that you can mend it and put it back:
+
+    cash-runner: dropped from day 1: best 1@10:00 2@15:15
+    cash-runner: dropped from day 1: unaided
+
+A day that you haven't looked at may have bad lines that aren't listed yet, and those stay in the
+file. A game that's killed outright prints nothing, and a closed terminal can't show the list.
 
 ## What's proved
 The proofs are about the game's rules and its state. They stop at the screen, the keyboard and
@@ -168,6 +176,7 @@ that day or its week after starting the game. That's only tested.
 - That a file that was changed from outside is then left alone. Generated edits, deletions and
   restored copies come between keys, and a backup is restored at each step of a save.
 - That quitting leaves a file or says why not, for five ways to quit and five ways to lose the file.
+- That quitting lists just the orders and marks that were dropped, for generated files.
 - That with 2,000 days kept, starting and each key take under a second.
 - That a day's number gives the same puzzle from one version to the next. The first 52 weeks
   and four later ones are pinned, and the compiler checks that inventing a puzzle uses no clock,

@@ -64,15 +64,21 @@ fn run_on_screen(edit sitting: Sitting) -> ui.Ending {
 fn play(take start: Sitting) -> u8 {
   var sitting = start
   ending = run_on_screen(edit sitting) catch e { return refuse_terminal("{e}") }
-  sitting.finish() catch e {
-    code = io.report(1, "cash-runner: your progress wasn't saved: {why_not_saved(e)}")
-    if ending is :quit { return code }
-  }
-
-  match ending {
+  var code: u8 = match ending {
     :quit => 0
     :interrupted => 130  // as a shell reports Ctrl-C
   }
+
+  sitting.finish() catch e {
+    Log.line("cash-runner: your progress wasn't saved: {why_not_saved(e)}")
+    if ending is :quit { code = 1 }
+  }
+
+  for line in sitting.dropped_lines() {
+    io.print_error("cash-runner: dropped from day {line.day}: {line.words}")
+  }
+
+  code
 }
 
 fn why_not_saved(e: io.Error) -> LogLine {

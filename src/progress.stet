@@ -71,6 +71,38 @@ pub fn Progress.from_text(text: Str) -> Progress {
   Progress { open_day, days }
 }
 
+// One of a day's lines, with single spaces between its words.
+pub data Line { day: DayNumber, words: Text }
+
+// The text's lines whose order or mark wasn't kept, in order of day. `kept` has each of its days.
+pub fn dropped_lines(text: Str, kept: Map<DayNumber, Record>) -> List<Line> {
+  var dropped = List<Line>(), current: DayNumber? = none
+  for line in text.lines() {
+    words = line.words().list()
+    label = words.first() else continue
+    if day_after("day", line) is some(number) {
+      current = number
+    } else if current is some(day) and kept[day].lacks(label, words[1..]) {
+      dropped.push(Line { day, words: words.join(" ") })
+    }
+  }
+
+  dropped.sorted_by(line => line.day)
+}
+
+// Whether the line has an order or a mark that this record doesn't.
+fn Record.lacks(self, label: Str, values: [Str]) -> Bool {
+  kept: List<Visit>? = match label {
+    "plan" => @plan
+    "last" => @last
+    "best" => @best
+    "unaided" => return not @is_unaided
+    else => return false
+  }
+
+  kept is none or kept != read_order(values)
+}
+
 fn day_after(label: Str, line: Str) -> DayNumber? {
   [first, number] = line.words().list() else return none
   if first == label { DayNumber.of(try number.to_int()) } else { none }

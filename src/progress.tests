@@ -90,3 +90,9 @@ test "a damaged file is refused, or else can be saved and read again" (at: u8, j
   progress = Progress.from_text(example[..cut] + junk + example[cut + 1..]) catch _ { return }
   expect Progress.from_text(progress.to_text()).to_text() == progress.to_text()
 }
+
+test "a dropped line has the words that were typed, and a kept one may be spelled any way" {
+  text = "{heading}\nopen 1\nday 3\n  best\t01@8:15  2@15:00\r\nlast 01@8:30\nplan\nhints 99\n"
+  expect dropped_lines(text, Progress.from_text(text).days)
+    == [Line { day: 3, words: "best 01@8:15 2@15:00" }]
+}

@@ -48,6 +48,8 @@ pub type SaveFile {
   path: Path,
   // The folder to make again if it's gone. A --save file has none, since its folder has to exist.
   own_folder: Path?,
+  // What it had when the game started, which is nothing if it was missing.
+  pub readonly first_text: Text = "",
   // What this game last read there, or wrote.
   known: List<u8>?,
   // What it has since failed to save. That may be in the file even so, as after a failed sync.
@@ -58,11 +60,12 @@ pub type SaveFile {
 pub fn open(path: Path, own_folder: Path?) -> (SaveFile, Progress?) {
   found = read(path) catch e { fail Unusable.failed("read it", e.reason) }
   contents = found else return (SaveFile { path, own_folder, known: none }, none)
-  progress = Progress.from_text(contents.utf8_lossy()) catch Malformed { line_number } {
+  first_text = contents.utf8_lossy()
+  progress = Progress.from_text(first_text) catch Malformed { line_number } {
     fail Unusable.not_progress(line_number)
   }
 
-  (SaveFile { path, own_folder, known: contents }, progress)
+  (SaveFile { path, own_folder, first_text, known: contents }, progress)
 }
 
 // Returns none if the file is missing.

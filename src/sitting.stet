@@ -1,7 +1,7 @@
 // One run of the game, from reading the player's progress to saving it for the last time.
 import ./app { App }
 import ./calendar { DayNumber }
-import ./progress { Progress, Record }
+import ./progress { Line, Progress, Record }
 import ./save_file { SaveFile }
 
 // A day's progress changes only while it's open, so this is enough to notice any change. The
@@ -56,4 +56,10 @@ pub fn Sitting.finish(edit self) {
   if not @app.is_saved or snapshot_of(@app) != @last_tried or not file.exists() {
     file.save(@app.progress())
   }
+}
+
+// The lines that the file had at the start, and that a save leaves out.
+pub fn Sitting.dropped_lines(self) -> List<Line> {
+  file = @file else return []
+  progress.dropped_lines(file.first_text, @app.days_as_resumed())
 }

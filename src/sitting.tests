@@ -887,3 +887,31 @@ test "whatever the file had, quitting lists just the orders and marks that it no
     expect parting_lines(game) == expected
   })
 }
+
+test "what the player replaces isn't listed, and playing again doesn't hide what was dropped"
+    with scenarios {
+  scenarios.run(main.main, autostart: false, settings: [home], () => {
+    write_file(file, day_1_open + "day 1\nplan 1@09:00\nlast 1@10:00\nbest 1@10:00\nunaided\n")
+    game = start()
+    expect press(game, "r{amina}{and_baraka_1500}{play}").contains("★★★ Best 12 unaided")
+    quit(game)
+    expect parting_lines(game) == ["dropped from day 1: unaided"]
+  })
+}
+
+test "a dropped line is listed even if nothing was saved, or the last save fails" with scenarios {
+  scenarios.run(main.main, autostart: false, settings: [home], () => {
+    text = day_1_open + "day 1\nplan 9@09:00\n"
+    write_file(file, text)
+    game = start()
+    if each(false, true) {
+      scenarios.set_disk_fault(:full)
+      expect press(game, "1").contains("Not saved") and leave(game, :q) == 1
+    } else {
+      quit(game)
+    }
+
+    expect parting_lines(game).last() == "dropped from day 1: plan 9@09:00"
+    expect read_file(file) == text
+  })
+}
