@@ -125,5 +125,7 @@ test "--save and --no-save can't both be given" {
 test "with no home folder, it says how to start" {
   run_as_written()
   Env.vars.clear()
+  if each(false, true) { Env.vars["XDG_STATE_HOME"] = "~/state" }
+  Stdin.after(1s, "q")
   expect main() == 1 and Log.lines.any(line => line.contains("use --save or --no-save"))
 }

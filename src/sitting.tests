@@ -915,3 +915,18 @@ test "a dropped line is listed even if nothing was saved, or the last save fails
     expect read_file(file) == text
   })
 }
+
+test "a relative XDG_STATE_HOME is ignored" with scenarios {
+  state_home = each("XDG_STATE_HOME=state", "XDG_STATE_HOME=~/state")
+  scenarios.run(main.main, autostart: false, settings: [home, state_home], () => {
+    first = start()
+    _ = press(first, "\r1")
+    quit(first)
+    expect scenarios.read_file_bytes(file) == file_with_visit(1)
+    expect scenarios.main_host().run_function(() => io.list_names("/here")).is_empty()
+
+    second = start()
+    expect screen(second).contains("Visit 1: Amina at 08:30")
+    quit(second)
+  })
+}
