@@ -129,3 +129,32 @@ test "with no home folder, it says how to start" {
   Stdin.after(1s, "q")
   expect main() == 1 and Log.lines.any(line => line.contains("use --save or --no-save"))
 }
+
+const relative_folders: List<Text> = [
+  "", "state", "~", "~/state", ".", "../state", " /state", "$HOME",
+]
+
+test "whatever the variables say, progress is kept at a full path or the game doesn't start" {
+  run_as_written()
+  set_time_limit(120s)
+  Env.vars.clear()
+  var expected: Text? = none
+  for (name, rest) in [("HOME", "/.local/state"), ("XDG_STATE_HOME", "")] {
+    match each(0..relative_folders.size + 2) {
+      0 => {}
+      1 => {
+        Env.vars[name] = "/{name}"
+        expected = "/{name}{rest}/cash-runner/progress"
+      }
+      choice => Env.vars[name] = relative_folders[choice - 2]
+    }
+  }
+
+  Stdin.after(1s, "q")
+  if expected is some(path) {
+    expect main() == 0 and Fs.files.keys().sorted() == [path, "{path}.lock"]
+  } else {
+    expect main() == 1 and Log.lines.any(line => line.contains("use --save or --no-save"))
+    expect Disk.changes_tried == 0
+  }
+}
