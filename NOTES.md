@@ -4,6 +4,9 @@
 - Should a day that's started afresh be able to earn "unaided" after its hints were seen? The ticket
   for r says that the hints are gone, but doesn't lift rule 13, so for now it can't. Otherwise h, r
   and typing in the answer would earn the mark. Nothing on the screen shows that such a day had hints.
+- Should a HOME that doesn't begin with `/` be ignored? The ticket only names XDG_STATE_HOME, but such
+  a HOME would also give each folder its own progress. So for now it's ignored too, and with no other
+  folder the game says to use `--save` or `--no-save`.
 
 ## Rules that must always hold
 1. No exchange, with a customer or with the runner, changes a kiosk's combined cash and credit.

@@ -53,6 +53,9 @@ An empty file beside it, whose name ends in `.lock`, keeps a second game out whi
 If the file can't be read or made, isn't a progress file or is in use, the game says so, leaves it
 alone and exits with 1.
 
+XDG_STATE_HOME and HOME are each ignored unless they begin with `/`. If an earlier version kept your
+progress under one that doesn't, `--save` opens that file.
+
 If saving fails while you play, every screen says "Not saved" until a later change is saved, with
 all that was missed. q tries once more, and if that fails too, says why and exits with 1. A file
 that has gone missing is written again in full at the next change, or when you quit by q, Ctrl-C or
@@ -177,6 +180,7 @@ that day or its week after starting the game. That's only tested.
   restored copies come between keys, and a backup is restored at each step of a save.
 - That quitting leaves a file or says why not, for five ways to quit and five ways to lose the file.
 - That quitting lists just the orders and marks that were dropped, for generated files.
+- Where the file goes, for each kind of HOME and XDG_STATE_HOME.
 - That with 2,000 days kept, starting and each key take under a second.
 - That a day's number gives the same puzzle from one version to the next. The first 52 weeks
   and four later ones are pinned, and the compiler checks that inventing a puzzle uses no clock,

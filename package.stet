@@ -10,5 +10,5 @@ limits src/main.stet
 // This script writes a progress file for the game to start from.
 limits test/many_days.stet
   may run $PROGRAM *
-  may edit state
+  may edit progress
   only test/many_days may use files

@@ -23,9 +23,14 @@ pub Unusable is Shown {
 }
 
 pub fn default_folder() -> Path {
-  settings.path("XDG_STATE_HOME/cash-runner")
-    else settings.path("HOME/.local/state/cash-runner")
-    else fail settings.invalid("HOME", "it isn't set, so use --save or --no-save")
+  full_path(settings.path("XDG_STATE_HOME/cash-runner"))
+    else full_path(settings.path("HOME/.local/state/cash-runner"))
+    else fail settings.invalid("HOME", "it isn't set to a full path, so use --save or --no-save")
+}
+
+// A relative path would give each folder that the game starts in its own progress.
+fn full_path(path: Path?) -> Path? {
+  if (try path).display().starts_with("/") { path } else { none }
 }
 
 pub fn make_folder(folder: Path) {

@@ -916,14 +916,19 @@ test "a dropped line is listed even if nothing was saved, or the last save fails
   })
 }
 
+fn names_in_working_folder() -> List<Text> {
+  scenarios.main_host().run_function(() => io.list_names("/here"))
+}
+
 test "a relative XDG_STATE_HOME is ignored" with scenarios {
   state_home = each("XDG_STATE_HOME=state", "XDG_STATE_HOME=~/state")
   scenarios.run(main.main, autostart: false, settings: [home, state_home], () => {
+    before = names_in_working_folder()
     first = start()
     _ = press(first, "\r1")
     quit(first)
     expect scenarios.read_file_bytes(file) == file_with_visit(1)
-    expect scenarios.main_host().run_function(() => io.list_names("/here")).is_empty()
+    expect names_in_working_folder() == before
 
     second = start()
     expect screen(second).contains("Visit 1: Amina at 08:30")

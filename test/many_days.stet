@@ -19,8 +19,7 @@ fn main() {
     text.add("\nday {number}\nplan {order}\nlast {order}\nbest {order}\nhints 1\n")
   }
 
-  io.make_folders("state/cash-runner")
-  io.save("state/cash-runner/progress", text)
+  io.save("progress", text)
 
   started = Clock.monotonic()
   var game = played.start()
@@ -47,7 +46,5 @@ fn main() {
   game.quit()
   expected =
     text.replace("open 1001", "open 1009").replace("hints 1\n\nday 1002\n", "hinted\n\nday 1002\n")
-  if io.read_text("state/cash-runner/progress") != expected {
-    panic("some days weren't kept as they were")
-  }
+  if io.read_text("progress") != expected { panic("some days weren't kept as they were") }
 }

@@ -6,20 +6,19 @@ import extra/tui
 
 pub type Played { child: exec.Child, screen: tui.Pane }
 
-// Its progress is kept under state/ in the script's own folder.
+// Its progress is kept in the script's own folder.
 pub fn start() -> Played {
-  program = settings.program("PROGRAM") else panic("PROGRAM isn't set")
+  program = settings.text("PROGRAM") else panic("PROGRAM isn't set")
   options = exec.Start {
     input: :terminal,
     output: :terminal,
     error: :terminal,
     rows: 24,
     columns: 80,
-    settings: [exec.EnvVar { name: "XDG_STATE_HOME", value: "state" }],
     input_permit: exec.any_input(),
   }
 
-  :started(child) = exec.start(program, options) else panic("it didn't start")
+  :started(child) = exec.start("{program} --save progress", options) else panic("it didn't start")
   Played { child, screen: tui.Pane.new(80, 24, 0) }
 }
 
