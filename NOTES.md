@@ -1,9 +1,6 @@
 # Notes
 
 ## Open questions about the spec
-- Should a day that's started afresh be able to earn "unaided" after its hints were seen? The ticket
-  for r says that the hints are gone, but doesn't lift rule 13, so for now it can't. Otherwise h, r
-  and typing in the answer would earn the mark. Nothing on the screen shows that such a day had hints.
 - Should a HOME that doesn't begin with `/` be ignored? The ticket only names XDG_STATE_HOME, but such
   a HOME would also give each folder its own progress. So for now it's ignored too, and with no other
   folder the game says to use `--save` or `--no-save`.
@@ -23,7 +20,8 @@
 11. Starting again gives me every day's plan, hints, best score and mark as last saved. No crash,
     full disk or second game damages them.
 12. Every score and star that I see is what an order really earns on that day, whatever the file says.
-13. A day is marked unaided only if I reached its target before asking for any of its hints.
+13. A day is marked unaided only if I reached its target before asking for any of its hints. A hint
+    that was never saved doesn't count at a later start.
 14. After r, the day has no plan, hints or last run on the screen, also once I've quit and started again.
 15. r never costs me a best order, a score or a star, and touches no other day.
 16. A game never overwrites progress that it hasn't read, and quitting leaves me a file or says why not.
@@ -57,6 +55,7 @@
   nor in the week or the help. It also clears the reason for a refused key. On a day with nothing to
   clear, it changes nothing.
 - After r, hints start again from the first, and the week counts only those asked for since.
+- A day whose hints were cleared by r can't earn "unaided", and the screen needn't say so.
 - Looking at a week changes no progress. Its selection stops at Monday and Sunday, and at the first
   and last weeks.
 - A change is in the file by the time the screen shows it. A playback is saved with its score as it
