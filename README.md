@@ -104,8 +104,8 @@ file. A game that's killed outright prints nothing, and a closed terminal can't 
 
 ## What's proved
 The proofs are about the game's rules and its state. They stop at the screen, the keyboard and
-the calls that read and write the file. They also leave out one step: finding a day's own saved progress, when you first open
-that day or its week after starting the game. That's only tested.
+the calls that read and write the file. They also leave out one step: finding a day's own saved
+progress, when you first open that day or its week after starting the game. That's only tested.
 
 **A day**
 - No exchange changes a kiosk's combined cash and credit, and neither goes below zero. That holds
@@ -163,8 +163,9 @@ that day or its week after starting the game. That's only tested.
 - Whatever was read, a day's best score is what its best order earns on that day's puzzle, and it
   has the mark only if the mark was read and that score reaches the target. A plan or an order is
   dropped if the runner couldn't walk it.
-- The file is only written by a library call that first compares it with what the game expects. A
-  save expects no file, or contents that this game read at the start or set out to save itself.
+- Every save asks to replace only a missing file, or contents that the game remembers as its own,
+  and no save adds anyone else's to those. That it remembers just what it last read or wrote is only
+  tested, as is the comparison itself.
 
 ## What's only tested
 - Which key makes which edit, step or change of day, and that r starts afresh, but not from the week
@@ -188,7 +189,8 @@ that day or its week after starting the game. That's only tested.
 - That inventing a day's puzzle comes to an end. The proofs about puzzles and your progress assume
   that it does. A target needn't be the best possible score, and a few Sundays' can be beaten.
 - Starting and quitting, and that two keys that arrive together both count, unless the first is Esc.
-  Alt with each ASCII character, Enter, Tab and Backspace is compared with Esc on every screen.
+  On every screen, Alt with each printable ASCII character, Enter, Tab and Backspace is compared
+  with Esc.
 
 Indexes and sums that aren't proved safe, most of them in drawing and in inventing a puzzle, are
 checked as the game runs.

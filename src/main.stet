@@ -22,6 +22,8 @@ claim never uses files except [
   file_changes.Snapshot.replace_if_unchanged,
 ]
 
+claim never uses file_changes.Snapshot.replace_if_unchanged except [save_file.SaveFile.save]
+
 // A puzzle of ordering a runner's visits to mobile money kiosks.
 data Options {
   day: DayNumber?,  // the day to start on, if not the one that was left open

@@ -78,6 +78,7 @@ fn read(path: Path) -> List<u8>? {
   file_details.open_regular_file(path).read_all() catch io.Error { reason: :missing, .. } { none }
 }
 
+// A folder or a pipe in its place doesn't count.
 pub fn SaveFile.exists(self) -> Bool { io.stat(@path)?.kind == :file }
 
 pub fn SaveFile.create(edit self, progress: Progress) {

@@ -15,6 +15,7 @@ fn snapshot_of(app: App) -> Snapshot {
 // There's no `file` with --no-save. `last_tried` is from the latest save, even one that failed.
 pub type Sitting {
   pub app: App,
+  // The view quit for a Ctrl-C, and not for q.
   pub is_interrupted: Bool = false,
   file: SaveFile?,
   last_tried: Snapshot,
