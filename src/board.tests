@@ -1,4 +1,4 @@
-import ./samples { order_of, small_town }
+import ./testing/samples { order_of, small_town }
 
 fn rows_after(visits: [(Size, Slot)]) -> List<Text> {
   var frame = Frame.new((width, height(small_town())))

@@ -1,6 +1,6 @@
 import /test/fingerprints { description, fingerprint }
 import ./day { served_count, turned_away_count }
-import ./samples { kiosk, order_of, small_town }
+import ./testing/samples { kiosk, order_of, small_town }
 import ./town { Slot }
 
 test "every rhythm covers the day, and no two are alike" {

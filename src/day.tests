@@ -1,4 +1,4 @@
-import ./samples { kiosk, order_of, small_town }
+import ./testing/samples { kiosk, order_of, small_town }
 import ./town { Kiosk, Place }
 
 fn outcomes(visits: [(Size, Slot)]) -> List<Outcome> {

@@ -1,4 +1,4 @@
-import ./samples { order_of, small_town }
+import ./testing/samples { order_of, small_town }
 
 // The target is 4, and the idle score is 2.
 fn small_game(saved: Record) -> Game {

@@ -4,6 +4,7 @@ import system { FakeDisk, FakeEnv, FakeLog, FakeStdin, FakeStdout }
 import unix { FakeTerminal }
 import extra/tui
 import ./app { App }
+import ./testing/typing { backspace, ctrl_c, delete, escape, left, right, shift_tab }
 
 fn env_with_home() -> FakeEnv {
   var env = FakeEnv.new()
@@ -37,24 +38,24 @@ test "q quits, and the terminal is put back" {
 test "Esc counts, and a key that arrives with it is dropped" {
   run_as_written()
   Stdin.after(1s, "\r\r")
-  Stdin.after(2s, "\x1b2")
+  Stdin.after(2s, "{escape}2")
   Stdin.after(3s, "q")
   expect main() == 0 and last_screen().contains("Press a kiosk's number")
 }
 
 table Press | sent: Str {
-  escape    | "\x1b"
+  escape    | escape
   enter     | "\r"
   space     | " "
   digit     | "1"
   letter    | "h"
   help      | "?"
   tab       | "\t"
-  shift_tab | "\x1b[Z"
-  backspace | "\x7f"
-  delete    | "\x1b[3~"
-  left      | "\x1b[D"
-  right     | "\x1b[C"
+  shift_tab | shift_tab
+  backspace | backspace
+  delete    | delete
+  left      | left
+  right     | right
 }
 
 test "any two keys that arrive together do what they would one at a time, except after Esc" {
@@ -72,13 +73,13 @@ test "any two keys that arrive together do what they would one at a time, except
 
   // This stops before a playback's first step, since no time has passed for the session.
   Stdin.after(1s, (start_playing + [first, second]).map(press => press.sent).join(""))
-  Stdin.after(1100ms, "\x03")
+  Stdin.after(1100ms, ctrl_c)
   expect main() == 130 and last_screen() == expected
 }
 
 test "Ctrl-C isn't a success, and counts even together with an Esc" {
   run_as_written()
-  Stdin.after(1s, each("", "\r", "\r\r", "\rw") + each("\x03", "\x1b\x03"))
+  Stdin.after(1s, each("", "\r", "\r\r", "\rw") + each(ctrl_c, "{escape}{ctrl_c}".bytes))
   expect main() == 130
 }
 

@@ -1,4 +1,4 @@
-import ./samples { order_of, small_town }
+import ./testing/samples { order_of, small_town }
 
 fn plan_of(visits: [(Size, Slot)], selected: Size) -> Plan {
   Plan { order: order_of(visits), selected }

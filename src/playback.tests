@@ -1,4 +1,4 @@
-import ./samples { order_of, small_town }
+import ./testing/samples { order_of, small_town }
 
 test "it shows every event once, at its time, and each step can be taken back" {
   events = day.play(small_town(), order_of([(0, 2), (1, 12), (1, 19)]))

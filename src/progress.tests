@@ -1,4 +1,4 @@
-import ./samples { order_of }
+import ./testing/samples { order_of }
 
 const example = """
     The Cash Runner progress, version 1

@@ -1,5 +1,5 @@
 import ./calendar
-import ./samples { order_of, small_town }
+import ./testing/samples { order_of, small_town }
 
 fn target_from(visits: [(Size, town.Slot)]) -> Size? {
   Puzzle.played_from(small_town(), order_of(visits))?.target

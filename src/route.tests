@@ -1,4 +1,4 @@
-import ./samples { order_of, small_town }
+import ./testing/samples { order_of, small_town }
 
 test "the runner walks each stretch of the road in turn, out and back" {
   order = order_of([(0, 2), (1, 6), (0, 9)])

@@ -1,4 +1,4 @@
-import ./samples { kiosk, small_town }
+import ./testing/samples { kiosk, small_town }
 
 test "it finds the order that serves everyone, with no visit to spare" {
   order = good_order(small_town())

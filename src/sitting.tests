@@ -6,29 +6,15 @@ import unix
 import extra/tui
 import server/scenarios { HostProcess, becomes_true, read_file, start_command, write_file }
 import ./main
+import ./testing/screens { below_title, has_all, help_text, week_rows }
+import ./testing/typing {
+  amina, and_baraka_1430, and_baraka_1500, and_baraka_1530, backspace, ctrl_c, down, escape, left,
+  play, right, tuesday_order, up,
+}
 import ./town { clock_time }
 
 const home = "HOME=/home/ann"
 const file = "/home/ann/.local/state/cash-runner/progress"
-const help_text = "A kiosk holds cash"
-
-const escape = "\x1b"
-const up = "\x1b[A"
-const down = "\x1b[B"
-const right = "\x1b[C"
-const left = "\x1b[D"
-
-// These keys plan Amina at 10:00 on day 1, and then Baraka at 14:30, 15:00 or 15:30.
-const amina = "1" + right.repeat(3)
-const and_baraka_1430 = "2" + right.repeat(6)
-const and_baraka_1500 = "2" + right.repeat(7)
-const and_baraka_1530 = "2" + right.repeat(8)
-
-// These plan the target's order on day 2.
-const tuesday_order = "1{right.repeat(5)}21"
-
-// Plays the day, skips to closing and goes back to the plan.
-const play = "\r\r\r"
 
 fn screen(game: HostProcess) -> Text {
   var pane = tui.Pane.new(80, 24, 0)
@@ -58,13 +44,6 @@ fn quit(game: HostProcess) {
 fn kill(game: HostProcess) {
   game.signal(:kill)
   expect game.wait_for_exit(1s) is not none
-}
-
-fn has_all(screen: Str, texts: [Str]) -> Bool { texts.all(text => screen.contains(text)) }
-
-// Returns the rows of a week, with single spaces between their words.
-fn week_rows(screen: Str) -> List<Text> {
-  screen.lines().filter(line => line.contains("Target")).map(line => line.words().list().join(" "))
 }
 
 // The game exits with 1, after one line that has these words.
@@ -148,7 +127,7 @@ fn browse_weeks() {
   next_week = press(game, down + down + right)
   expect next_week.contains("Week 2: 0 of 21 stars")
   expect week_rows(next_week)[2] == "> Day 10: Wednesday, new faces Target 30 not played"
-  expect has_all(press(game, "\x1b"), ["Day 1:", "Last run: 9 served"])
+  expect has_all(press(game, escape), ["Day 1:", "Last run: 9 served"])
   expect read_file(file) == saved
 
   _ = press(game, "w{down}{down}{right}\r")
@@ -196,7 +175,7 @@ test "a playback is scored however the game is stopped" with scenarios {
     expect playing.contains("So far") and not playing.contains("Best")
     match each<unix.SignalKind?>(:term, :hup, :int, :kill, none) {
       some(signal) => first.signal(signal)
-      none => first.type_text("\x03")
+      none => first.type_text(ctrl_c)
     }
 
     expect first.wait_for_exit(1s) is some(code) and code != 0
@@ -317,7 +296,7 @@ test "quitting tries once more, by q or a signal" with scenarios {
 
 test "if that fails too, it says why, and the file is as last saved" with scenarios {
   scenarios.run(main.main, autostart: false, settings: [home], () => {
-    (key, exit_code) = each(("q", 1), ("\x03", 130))
+    (key, exit_code) = each(("q", 1), (ctrl_c, 130))
     game = solve_without_saving()
     game.type_text(key)
     expect game.wait_for_exit(1s) == exit_code
@@ -360,9 +339,6 @@ test "of games that start together, just one gets the file" with scenarios {
     quit(games[winner])
   })
 }
-
-// All of a day's screen but the title bar, which has the best score.
-fn below_title(screen: Str) -> Text { screen.lines()[1..].join("\n") }
 
 test "r clears the plan, the hints and the last run, and b still has the best order"
     with scenarios {
@@ -437,7 +413,7 @@ test "r does nothing in a playback, the help or the week" with scenarios {
     expect has_all(plan, ["Runner 2 of 2", "Last run: 11 served"])
     for key in ["?", "w"] {
       opened = press(game, key)
-      expect press(game, "r") == opened and press(game, "\x1b") == plan
+      expect press(game, "r") == opened and press(game, escape) == plan
     }
 
     quit(game)
@@ -657,7 +633,7 @@ table Exit | code: Int | failure_code: Int {
 fn leave(game: HostProcess, exit: Exit) -> Int? {
   match exit {
     :q => game.type_text("q")
-    :ctrl_c => game.type_text("\x03")
+    :ctrl_c => game.type_text(ctrl_c)
     :sigint => game.signal(:int)
     :sigterm => game.signal(:term)
     :sighup => game.signal(:hup)
@@ -780,7 +756,7 @@ test "on every screen, Alt with any character, Enter, Tab or Backspace does just
     expected = press_on(edit pane, game, escape)
     saved = saved_text()
 
-    var keys: List<Text> = ["\r", "\t", "\x7f", "\x08", "é", "{escape}b"]
+    var keys: List<Text> = ["\r", "\t", backspace, "\x08", "é", "{escape}b"]
     for byte in u8(' ')..=u8('~') { keys.push("{Char(byte)}") }
     for key in keys {
       _ = press_on(edit pane, game, opening)

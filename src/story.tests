@@ -1,4 +1,4 @@
-import ./samples { order_of, small_town }
+import ./testing/samples { order_of, small_town }
 import ./town { Slot }
 
 fn lines(visits: [(Size, Slot)], bag_limit: money.Amount = 6) -> List<Text> {

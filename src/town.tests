@@ -1,4 +1,4 @@
-import ./samples { order_of, small_town }
+import ./testing/samples { order_of, small_town }
 
 fn is_allowed(visits: [(Size, Slot)]) -> Bool { small_town().allows(order_of(visits)) }
 

@@ -4,14 +4,11 @@ import ./day { Event }
 import ./game { Game }
 import ./progress { Record }
 import ./puzzle { Puzzle }
-import ./samples { order_of, small_town }
+import ./testing/samples { order_of, small_town }
 import ./story
+import ./testing/screens { selected_row, week_rows }
+import ./testing/typing { backspace, delete, down, escape, left, right, shift_tab, up }
 import ./town { Slot, Town, Visit, slot_count }
-
-const up = "\x1b[A"
-const down = "\x1b[B"
-const right = "\x1b[C"
-const left = "\x1b[D"
 
 type Player { app: App, session: ui.Session }
 
@@ -81,12 +78,12 @@ test "each key makes its own edit" {
     (up, [(0, 1), (0, 3), (3, 6)], 1),
     (down, [(0, 1), (2, 4), (3, 5)], 1),
     ("\t", [(0, 1), (1, 3), (3, 5)], 2),
-    ("\x1b[Z", [(0, 1), (1, 3), (3, 5)], 0),
+    (shift_tab, [(0, 1), (1, 3), (3, 5)], 0),
     ("<", [(1, 1), (0, 3), (3, 6)], 0),
     (">", [(0, 1), (3, 4), (1, 6)], 2),
     ("x", [(0, 1), (3, 5)], 0),
-    ("\x7f", [(0, 1), (3, 5)], 0),
-    ("\x1b[3~", [(0, 1), (3, 5)], 0),
+    (backspace, [(0, 1), (3, 5)], 0),
+    (delete, [(0, 1), (3, 5)], 0),
     ("c", [], 0),
   ]
   (key, visits, selected) = each(cases)
@@ -135,7 +132,7 @@ test "Enter skips to closing, and then goes back to the plan with the results st
 test "the plan can't be changed while the day plays out" {
   var player = Player.new()
   expect player.press("1\r2x2").contains("Runner 1 of 3")
-  _ = player.press("\x1b")
+  _ = player.press(escape)
   expect player.press("2").contains("Runner 2 of 3")
 }
 
@@ -224,7 +221,7 @@ test "each day keeps its plan and its best score" {
 test "a day that's left while it plays is scored, and only that day" {
   var player = Player.new()
   expect not player.press("1{right}{right}\r").contains("Best")
-  _ = player.press(each("", "\x1b"))
+  _ = player.press(each("", escape))
   expect not player.press("n").contains("Best")
   screen = player.press("p")
   expect screen.contains("★☆☆ Best 3") and screen.contains("Last run: 3 served")
@@ -244,16 +241,6 @@ test "there's no day after the last that can be numbered" {
   var player = Player.on_day(Int.max_value())
   _ = player.press("n")
   expect player.app.number == Int.max_value()
-}
-
-// Returns the rows of a week, with single spaces between their words.
-fn week_rows(screen: Str) -> List<Text> {
-  screen.lines().filter(line => line.contains("Target")).map(line => line.words().list().join(" "))
-}
-
-fn selected_row(screen: Str) -> Text {
-  [row] = week_rows(screen).filter(line => line.starts_with(">")) else panic("not one selection")
-  row
 }
 
 test "the week has each day's target, score, and mark or hints" {
@@ -299,7 +286,7 @@ test "Enter opens the selected day, and Esc returns to the open day's plan" {
   var player = Player.on_day(1)
   plan = player.press("1h")
   _ = player.press("w{down}{down}{right}")
-  expect player.press("\x1b") == plan and player.press("w\r") == plan
+  expect player.press(escape) == plan and player.press("w\r") == plan
   screen = player.press("w{down}{down}{right}\r")
   expect screen.lines()[0].contains("Day 10: Wednesday") and screen.contains("Runner 0 of 4")
   expect player.press("w{left}{up}{up}\r") == plan
@@ -310,7 +297,7 @@ test "w leaves a playback, which scores it" {
   player.type_in(order_of([(0, 4)]))
   expect player.press(each("\r", "\r ", "\r\r")).lines()[23].contains("w week  q quit")
   expect selected_row(player.press("w")).ends_with("★☆☆ Best 9")
-  expect player.press("\x1b").contains("Last run: 9 served")
+  expect player.press(escape).contains("Last run: 9 served")
 }
 
 test "the help fits the screen, and holds the day still" {

@@ -1,6 +1,6 @@
 // A small town for the other tests, which can be worked through by hand.
-import ./money { Request, Till }
-import ./town { Kiosk, Place, Slot, Town, Visit, slot_count }
+import ../money { Request, Till }
+import ../town { Kiosk, Place, Slot, Town, Visit, slot_count }
 
 // The kiosk opens with 5 in cash and 5 in credit.
 pub fn kiosk(name: Str, place: Place, requests: [(Slot, Request)]) -> Kiosk {
