@@ -5,16 +5,16 @@ import sim
 import unix
 import extra/tui
 import server/scenarios { HostProcess, becomes_true, read_file, start_command, write_file }
-import ./main
+import ./testing/machine {
+  change_disk, file, file_open_on, file_with_visit, home, on_machine, saved_lines, saved_text,
+}
 import ./testing/screens { below_title, has_all, help_text, week_rows }
 import ./testing/typing {
   amina, and_baraka_1430, and_baraka_1500, and_baraka_1530, backspace, ctrl_c, down, escape, left,
   play, right, tuesday_order, up,
 }
-import ./town { clock_time }
 
-const home = "HOME=/home/ann"
-const file = "/home/ann/.local/state/cash-runner/progress"
+with scenarios
 
 fn screen(game: HostProcess) -> Text {
   var pane = tui.Pane.new(80, 24, 0)
@@ -54,8 +54,8 @@ fn expect_refusal(arguments: Str, words: [Str]) {
   expect said.lines().size == 1 and has_all(said, words)
 }
 
-test "the plan, the last run and the best order are there at the next start" with scenarios {
-  scenarios.run(main.main, autostart: false, settings: [home], () => {
+test "the plan, the last run and the best order are there at the next start" {
+  on_machine(() => {
     first = start()
     expect screen(first).contains(help_text)
     _ = press(first, "\r{amina}{and_baraka_1530}{play}x")
@@ -75,8 +75,8 @@ test "the plan, the last run and the best order are there at the next start" wit
   })
 }
 
-test "the earlier of two best orders is kept, and so are the mark and later hints" with scenarios {
-  scenarios.run(main.main, autostart: false, settings: [home], () => {
+test "the earlier of two best orders is kept, and so are the mark and later hints" {
+  on_machine(() => {
     first = start()
     expect has_all(press(first, "\rb"), ["no best order yet", "Runner 0 of 2"])
     _ = press(first, "{amina}{and_baraka_1500}{play}c{amina}{and_baraka_1430}{play}c{play}")
@@ -134,8 +134,8 @@ fn browse_weeks() {
   quit(game)
 }
 
-test "a hint outlasts a kill, and a playback that's quit is scored" with scenarios {
-  scenarios.run(main.main, autostart: false, settings: [home], () => {
+test "a hint outlasts a kill, and a playback that's quit is scored" {
+  on_machine(() => {
     solve_tuesday()
     game = start()
     expect screen(game).contains("★★★ Best 22") and not screen(game).contains("unaided")
@@ -143,13 +143,12 @@ test "a hint outlasts a kill, and a playback that's quit is scored" with scenari
   })
 }
 
-test "the week shows days from earlier starts, even after an edit spoils some orders"
-    with scenarios {
+test "the week shows days from earlier starts, even after an edit spoils some orders" {
   set_time_limit(120s)
-  scenarios.run(main.main, autostart: false, settings: [home], () => {
+  on_machine(() => {
     solve_tuesday()
     browse_weeks()
-    saved = read_file(file) else panic("there's no file")
+    saved = saved_text()
     spoiled =
       saved.replace("last 1@10:00\nbest 1@10:00\n", "last 1@10:00 2@10:30\nbest 1@10:00 2@10:30\n")
     write_file(file, spoiled)
@@ -168,8 +167,8 @@ test "the week shows days from earlier starts, even after an edit spoils some or
   })
 }
 
-test "a playback is scored however the game is stopped" with scenarios {
-  scenarios.run(main.main, autostart: false, settings: [home], () => {
+test "a playback is scored however the game is stopped" {
+  on_machine(() => {
     first = start()
     playing = press(first, "\r{amina}{and_baraka_1500}\r")
     expect playing.contains("So far") and not playing.contains("Best")
@@ -185,20 +184,19 @@ test "a playback is scored however the game is stopped" with scenarios {
   })
 }
 
-test "the help opens only the first time, and --day changes the open day" with scenarios {
-  scenarios.run(main.main, autostart: false, settings: [home, "XDG_STATE_HOME=/state/ann"], () => {
+test "the help opens only the first time, and --day changes the open day" {
+  on_machine(settings: [home, "XDG_STATE_HOME=/state/ann"], () => {
     kill(start("--day 8"))
     second = start("--day 2")
     expect screen(second).contains("Day 2:") and not screen(second).contains(help_text)
     kill(second)
-    expect read_file("/state/ann/cash-runner/progress")
-      == "The Cash Runner progress, version 1\nopen 2\n"
+    expect read_file("/state/ann/cash-runner/progress") == file_open_on(2)
     expect read_file(file) is none
   })
 }
 
-test "a file that can't be used is named, and left as it was" with scenarios {
-  scenarios.run(main.main, autostart: false, settings: ["HOME=/here/notes.txt"], () => {
+test "a file that can't be used is named, and left as it was" {
+  on_machine(settings: ["HOME=/here/notes.txt"], () => {
     contents: List<u8> = each(copy "buy milk".bytes, [], [0xff, 0xfe])
     write_file("notes.txt", contents)
     expect_refusal("--save notes.txt", ["notes.txt", "isn't a progress file"])
@@ -214,8 +212,8 @@ test "a file that can't be used is named, and left as it was" with scenarios {
   })
 }
 
-test "a second game can't use the first one's file, under any name" with scenarios {
-  scenarios.run(main.main, autostart: false, () => {
+test "a second game can't use the first one's file, under any name" {
+  on_machine(settings: [], () => {
     first = start("--save mine")
     expect_refusal("--save mine", ["mine", "another game is using it"])
     _ = press(first, "\rn1")
@@ -253,8 +251,8 @@ fn expect_monday_solved() {
   quit(game)
 }
 
-test "what couldn't be saved is saved with the next change" with scenarios {
-  scenarios.run(main.main, autostart: false, settings: [home], () => {
+test "what couldn't be saved is saved with the next change" {
+  on_machine(() => {
     first = solve_without_saving()
     scenarios.set_disk_fault(:ok)
     expect press(first, "\r\t").contains("Not saved")
@@ -267,8 +265,8 @@ test "what couldn't be saved is saved with the next change" with scenarios {
   })
 }
 
-test "a best score that appears at closing is such a change" with scenarios {
-  scenarios.run(main.main, autostart: false, settings: [home], () => {
+test "a best score that appears at closing is such a change" {
+  on_machine(() => {
     game = start()
     scenarios.set_disk_fault(:full)
     expect press(game, "\r{amina}{and_baraka_1500}\r").contains("Not saved")
@@ -279,8 +277,8 @@ test "a best score that appears at closing is such a change" with scenarios {
   })
 }
 
-test "quitting tries once more, by q or a signal" with scenarios {
-  scenarios.run(main.main, autostart: false, settings: [home], () => {
+test "quitting tries once more, by q or a signal" {
+  on_machine(() => {
     game = solve_without_saving()
     scenarios.set_disk_fault(:ok)
     if each(true, false) {
@@ -294,23 +292,23 @@ test "quitting tries once more, by q or a signal" with scenarios {
   })
 }
 
-test "if that fails too, it says why, and the file is as last saved" with scenarios {
-  scenarios.run(main.main, autostart: false, settings: [home], () => {
+test "if that fails too, it says why, and the file is as last saved" {
+  on_machine(() => {
     (key, exit_code) = each(("q", 1), (ctrl_c, 130))
     game = solve_without_saving()
     game.type_text(key)
     expect game.wait_for_exit(1s) == exit_code
     expect has_all(screen(game), ["wasn't saved", "full"])
-    expect read_file(file) == "The Cash Runner progress, version 1\nopen 1\n"
+    expect read_file(file) == file_open_on(1)
   })
 }
 
-test "whatever fails, the next start has all that was shown as saved" with scenarios {
+test "whatever fails, the next start has all that was shown as saved" {
   set_time_limit(120s)
-  scenarios.run(main.main, autostart: false, settings: [home], () => {
+  on_machine(() => {
     first = start()
     _ = press(first, "\r{amina}{and_baraka_1500}{play}")
-    before = read_file(file) else panic("there's no file")
+    before = saved_text()
     shown = simulate(() => press(first, "h"))
     scenarios.power_loss()
 
@@ -325,8 +323,8 @@ test "whatever fails, the next start has all that was shown as saved" with scena
   })
 }
 
-test "of games that start together, just one gets the file" with scenarios {
-  scenarios.run(main.main, autostart: false, settings: [home], () => {
+test "of games that start together, just one gets the file" {
+  on_machine(() => {
     games = simulate(only: [], () => {
       started = List.filled_by(3, at => start_command("--day {7 * at + 1}", has_terminal: true))
       scenarios.wait(1m)
@@ -335,14 +333,13 @@ test "of games that start together, just one gets the file" with scenarios {
 
     expect games.count(game => game.exit_code() == 1) == 2
     winner = games.find_where(game => game.exit_code() is none) else panic("none is running")
-    expect read_file(file) == "The Cash Runner progress, version 1\nopen {7 * winner + 1}\n"
+    expect read_file(file) == file_open_on(7 * winner + 1)
     quit(games[winner])
   })
 }
 
-test "r clears the plan, the hints and the last run, and b still has the best order"
-    with scenarios {
-  scenarios.run(main.main, autostart: false, settings: [home], () => {
+test "r clears the plan, the hints and the last run, and b still has the best order" {
+  on_machine(() => {
     game = start()
     untouched = press(game, "\r")
     expect press(game, "{amina}{and_baraka_1530}{play}h").contains("Hint 1 of 2")
@@ -355,8 +352,8 @@ test "r clears the plan, the hints and the last run, and b still has the best or
   })
 }
 
-test "after r, hints are counted from the first again" with scenarios {
-  scenarios.run(main.main, autostart: false, settings: [home], () => {
+test "after r, hints are counted from the first again" {
+  on_machine(() => {
     game = start("--day 2")
     one_hint = press(game, "\rh")
     expect has_all(one_hint, ["Hint 1 of 3", "Amina at 11:00"])
@@ -371,8 +368,8 @@ test "after r, hints are counted from the first again" with scenarios {
   })
 }
 
-test "a day is still clean after a kill, and has its score and its mark" with scenarios {
-  scenarios.run(main.main, autostart: false, settings: [home], () => {
+test "a day is still clean after a kill, and has its score and its mark" {
+  on_machine(() => {
     first = start()
     untouched = press(first, "\r")
     clean = press(first, "{amina}{and_baraka_1500}{play}hr")
@@ -386,8 +383,8 @@ test "a day is still clean after a kill, and has its score and its mark" with sc
   })
 }
 
-test "r leaves the other days alone" with scenarios {
-  scenarios.run(main.main, autostart: false, settings: [home], () => {
+test "r leaves the other days alone" {
+  on_machine(() => {
     game = start()
     monday = press(game, "\r{amina}{play}h")
     expect press(game, "nhrp") == monday
@@ -401,8 +398,8 @@ test "r leaves the other days alone" with scenarios {
   })
 }
 
-test "r does nothing in a playback, the help or the week" with scenarios {
-  scenarios.run(main.main, autostart: false, settings: [home], () => {
+test "r does nothing in a playback, the help or the week" {
+  on_machine(() => {
     game = start()
     status = press(game, "\r{amina}{and_baraka_1530}\rr").lines()[1]
     expect status.contains("So far") and status.trim() < "12:00"
@@ -420,8 +417,8 @@ test "r does nothing in a playback, the help or the week" with scenarios {
   })
 }
 
-test "with nothing to clear, r only takes away a refusal's reason" with scenarios {
-  scenarios.run(main.main, autostart: false, settings: [home], () => {
+test "with nothing to clear, r only takes away a refusal's reason" {
+  on_machine(() => {
     game = start("--day 3")
     untouched = press(game, "\r")
     saved = read_file(file)
@@ -432,8 +429,8 @@ test "with nothing to clear, r only takes away a refusal's reason" with scenario
   })
 }
 
-test "a hint that r cleared still rules out the mark, even at the next start" with scenarios {
-  scenarios.run(main.main, autostart: false, settings: [home], () => {
+test "a hint that r cleared still rules out the mark, even at the next start" {
+  on_machine(() => {
     var game = start()
     _ = press(game, "\rhrr")
     if each(false, true) {
@@ -447,16 +444,14 @@ test "a hint that r cleared still rules out the mark, even at the next start" wi
   })
 }
 
-fn saved_text() -> Text { read_file(file) else panic("there's no file") }
-
 fn expect_quit_to_find_change(game: HostProcess) {
   game.type_text("q")
   expect game.wait_for_exit(1s) == 1
   expect has_all(game.terminal_output(), ["wasn't saved", "file was changed outside the game"])
 }
 
-test "a game leaves alone what a second one saved once the lock file was deleted" with scenarios {
-  scenarios.run(main.main, autostart: false, settings: [home], () => {
+test "a game leaves alone what a second one saved once the lock file was deleted" {
+  on_machine(() => {
     first = start()
     _ = press(first, "\r1")
     scenarios.remove_file("{file}.lock")
@@ -473,8 +468,8 @@ test "a game leaves alone what a second one saved once the lock file was deleted
   })
 }
 
-test "an edited file is left alone until its old contents come back" with scenarios {
-  scenarios.run(main.main, autostart: false, settings: [home], () => {
+test "an edited file is left alone until its old contents come back" {
+  on_machine(() => {
     game = start()
     _ = press(game, "\r1")
     saved = saved_text()
@@ -498,15 +493,9 @@ type Step = key | replace_byte(at: u8, byte: u8) | cut_at(u8) | append(u8) | res
 // Twelve keys can't move a visit out of the day.
 type Steps = List<Step> where it.size <= 12
 
-// Day 1 is open, and the only progress is a plan to visit Amina.
-fn file_with_visit(slot: Int) -> List<u8> {
-  concat(["The Cash Runner progress, version 1\nopen 1\n\nday 1\nplan 1@{clock_time(slot)}\n"])
-}
-
-test "whatever is done to the file, a game replaces only what it last wrote" (steps: Steps)
-    with scenarios {
+test "whatever is done to the file, a game replaces only what it last wrote" (steps: Steps) {
   set_time_limit(120s)
-  scenarios.run(main.main, autostart: false, settings: [home], () => {
+  on_machine(() => {
     game = start()
     _ = press(game, "\r1")
     var slot = 1, written: List<List<u8>> = [file_with_visit(slot)]
@@ -551,8 +540,8 @@ test "whatever is done to the file, a game replaces only what it last wrote" (st
   })
 }
 
-test "a save that fails after it reached the file doesn't stop the next one" with scenarios {
-  scenarios.run(main.main, autostart: false, settings: [home], () => {
+test "a save that fails after it reached the file doesn't stop the next one" {
+  on_machine(() => {
     game = start()
     _ = press(game, "\r1")
 
@@ -566,8 +555,8 @@ test "a save that fails after it reached the file doesn't stop the next one" wit
   })
 }
 
-test "a backup that's restored during a save is never replaced by a later one" with scenarios {
-  scenarios.run(main.main, autostart: false, settings: [home], () => {
+test "a backup that's restored during a save is never replaced by a later one" {
+  on_machine(() => {
     game = start()
     _ = press(game, "\r1")
     operation = each(1..=30)
@@ -588,8 +577,8 @@ test "a backup that's restored during a save is never replaced by a later one" w
   })
 }
 
-test "a file that was deleted is written again on quitting" with scenarios {
-  scenarios.run(main.main, autostart: false, settings: [home], () => {
+test "a file that was deleted is written again on quitting" {
+  on_machine(() => {
     game = start()
     _ = press(game, "\r{amina}{and_baraka_1500}{play}")
     scenarios.remove_file(file)
@@ -604,12 +593,8 @@ test "a file that was deleted is written again on quitting" with scenarios {
   })
 }
 
-fn change_disk(change: fn() fails io.Error) {
-  scenarios.main_host().run_function(() => change() catch e { panic("{e}") })
-}
-
-test "if the folder of a --save file was deleted, q says so" with scenarios {
-  scenarios.run(main.main, autostart: false, () => {
+test "if the folder of a --save file was deleted, q says so" {
+  on_machine(settings: [], () => {
     change_disk(() => io.make_folders("games"))
     game = start("--save games/mine")
     _ = press(game, "\r{amina}{and_baraka_1500}{play}")
@@ -670,12 +655,11 @@ fn lose_file(loss: Loss) {
   }
 }
 
-test "however the file is lost, every way of quitting leaves all of it or says why not"
-    with scenarios {
+test "however the file is lost, every way of quitting leaves all of it or says why not" {
   set_time_limit(120s)
-  scenarios.run(main.main, autostart: false, settings: [home], () => {
+  on_machine(() => {
     (loss, exit) = (each(Loss.all), each(Exit.all))
-    saved = "The Cash Runner progress, version 1\nopen 1\n\nday 1\nhints 1\n\nday 90\nhints 2\n"
+    saved = file_open_on(1) + "\nday 1\nhints 1\n\nday 90\nhints 2\n"
     write_file(file, saved)
     game = start()
     lose_file(loss)
@@ -689,8 +673,8 @@ test "however the file is lost, every way of quitting leaves all of it or says w
   })
 }
 
-test "however the file is lost, a change writes it again or says that it couldn't" with scenarios {
-  scenarios.run(main.main, autostart: false, settings: [home], () => {
+test "however the file is lost, a change writes it again or says that it couldn't" {
+  on_machine(() => {
     game = start()
     _ = press(game, "\r1")
     loss = each(Loss.all)
@@ -700,8 +684,8 @@ test "however the file is lost, a change writes it again or says that it couldn'
   })
 }
 
-test "Alt with a key changes neither the plan nor the hints" with scenarios {
-  scenarios.run(main.main, autostart: false, settings: [home], () => {
+test "Alt with a key changes neither the plan nor the hints" {
+  on_machine(() => {
     game = start()
     plan = press(game, "\r{amina}{play}{and_baraka_1500}")
     saved = saved_text()
@@ -714,8 +698,8 @@ test "Alt with a key changes neither the plan nor the hints" with scenarios {
   })
 }
 
-test "Alt-b acts as Esc, but b counts 0.2 s after Esc" with scenarios {
-  scenarios.run(main.main, autostart: false, settings: [home], () => {
+test "Alt-b acts as Esc, but b counts 0.2 s after Esc" {
+  on_machine(() => {
     game = start()
     expect press(game, "\r{amina}{and_baraka_1500}{play}x\r").contains("So far")
     plan = press(game, "{escape}b")
@@ -741,10 +725,9 @@ fn press_on(edit pane: tui.Pane, game: HostProcess, keys: Str) -> Text {
   pane.frame(0).text()
 }
 
-test "on every screen, Alt with any character, Enter, Tab or Backspace does just what Esc does"
-    with scenarios {
+test "on every screen, Alt with any character, Enter, Tab or Backspace does just what Esc does" {
   set_time_limit(120s)
-  scenarios.run(main.main, autostart: false, settings: [home], () => {
+  on_machine(() => {
     game = start()
     var pane = tui.Pane.new(80, 24, 0)
     _ = pane.push(game.terminal_output().bytes)
@@ -768,13 +751,11 @@ test "on every screen, Alt with any character, Enter, Tab or Backspace does just
   })
 }
 
-const day_1_open = "The Cash Runner progress, version 1\nopen 1\n"
-
-test "quitting lists the lines that were dropped, and only once" with scenarios {
-  scenarios.run(main.main, autostart: false, settings: [home], () => {
+test "quitting lists the lines that were dropped, and only once" {
+  on_machine(() => {
     monday = "day 1\nlast 1@10:00 2@15:30\nbest 1@10:00 2@15:15\nunaided\n"
     tuesday = "day 2\nplan 1@10:00 2@10:00\nhints 1\n"
-    write_file(file, day_1_open + monday + tuesday)
+    write_file(file, file_open_on(1) + monday + tuesday)
     first = start()
     expect screen(first).contains("★★☆ Best 11")
     for key in ["w", escape, "1"] { _ = press(first, key) }
@@ -793,9 +774,9 @@ test "quitting lists the lines that were dropped, and only once" with scenarios 
   })
 }
 
-test "a line that's dropped from a day that wasn't looked at is listed too" with scenarios {
-  scenarios.run(main.main, autostart: false, settings: [home], () => {
-    write_file(file, day_1_open + "day 9\nbest 1@10:15\n")
+test "a line that's dropped from a day that wasn't looked at is listed too" {
+  on_machine(() => {
+    write_file(file, file_open_on(1) + "day 9\nbest 1@10:15\n")
     game = start()
     _ = press(game, "1")
     quit(game)
@@ -827,24 +808,17 @@ fn TypedDay.lines(self) -> List<Text> {
   lines
 }
 
-// The lines that the file now has for a day.
-fn saved_lines(day: Int) -> List<Text> {
-  text = saved_text()
-  rest = text.cut_text("\nday {day}\n").1 else return []
-  rest.cut_text("\n\n").0.lines().map(line => Text(line))
-}
-
 // Day 1 is opened, day 2 is opened or not, and day 10 never is.
 test "whatever the file had, quitting lists just the orders and marks that it no longer has" (
   first: TypedDay,
   second: TypedDay,
   tenth: TypedDay,
   opens_second: Bool,
-) with scenarios {
+) {
   set_time_limit(120s)
-  scenarios.run(main.main, autostart: false, settings: [home], () => {
+  on_machine(() => {
     days = [(1, first), (2, second), (10, tenth)]
-    var text = copy day_1_open
+    var text = file_open_on(1)
     for (number, day) in days.reversed() { text.add("day {number}\n{day.lines().join("\n")}\n") }
     write_file(file, text)
 
@@ -864,10 +838,9 @@ test "whatever the file had, quitting lists just the orders and marks that it no
   })
 }
 
-test "what the player replaces isn't listed, and playing again doesn't hide what was dropped"
-    with scenarios {
-  scenarios.run(main.main, autostart: false, settings: [home], () => {
-    write_file(file, day_1_open + "day 1\nplan 1@09:00\nlast 1@10:00\nbest 1@10:00\nunaided\n")
+test "what the player replaces isn't listed, and playing again doesn't hide what was dropped" {
+  on_machine(() => {
+    write_file(file, file_open_on(1) + "day 1\nplan 1@09:00\nlast 1@10:00\nbest 1@10:00\nunaided\n")
     game = start()
     expect press(game, "r{amina}{and_baraka_1500}{play}").contains("★★★ Best 12 unaided")
     quit(game)
@@ -875,9 +848,9 @@ test "what the player replaces isn't listed, and playing again doesn't hide what
   })
 }
 
-test "a dropped line is listed even if nothing was saved, or the last save fails" with scenarios {
-  scenarios.run(main.main, autostart: false, settings: [home], () => {
-    text = day_1_open + "day 1\nplan 9@09:00\n"
+test "a dropped line is listed even if nothing was saved, or the last save fails" {
+  on_machine(() => {
+    text = file_open_on(1) + "day 1\nplan 9@09:00\n"
     write_file(file, text)
     game = start()
     if each(false, true) {
@@ -896,9 +869,9 @@ fn names_in_working_folder() -> List<Text> {
   scenarios.main_host().run_function(() => io.list_names("/here"))
 }
 
-test "a relative XDG_STATE_HOME is ignored" with scenarios {
+test "a relative XDG_STATE_HOME is ignored" {
   state_home = each("XDG_STATE_HOME=state", "XDG_STATE_HOME=~/state")
-  scenarios.run(main.main, autostart: false, settings: [home, state_home], () => {
+  on_machine(settings: [home, state_home], () => {
     before = names_in_working_folder()
     first = start()
     _ = press(first, "\r1")
