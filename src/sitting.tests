@@ -2,7 +2,6 @@
 import file_details
 import io
 import sim
-import unix
 import extra/tui
 import server/scenarios { HostProcess, becomes_true, read_file, start_command, write_file }
 import ./testing/machine {
@@ -36,14 +35,32 @@ fn start(arguments: Str = "") -> HostProcess {
   game
 }
 
-fn quit(game: HostProcess) {
-  game.type_text("q")
-  expect game.wait_for_exit(1s) == 0
+// Every way of quitting that saves, with its exit code when the last save works and when it fails.
+table Exit | code: Int | failure_code: Int {
+  q        | 0         | 1
+  ctrl_c   | 130       | 130
+  sigint   | 130       | 130
+  sigterm  | 143       | 143
+  sighup   | 129       | 129
 }
 
+// Expects the exit code that goes with how the last save ends.
+fn quit(game: HostProcess, exit: Exit = :q, save_fails: Bool = false) {
+  match exit {
+    :q => game.type_text("q")
+    :ctrl_c => game.type_text(ctrl_c)
+    :sigint => game.signal(:int)
+    :sigterm => game.signal(:term)
+    :sighup => game.signal(:hup)
+  }
+
+  expect game.wait_for_exit(1s) == if save_fails { exit.failure_code } else { exit.code }
+}
+
+// The game gets no chance to save.
 fn kill(game: HostProcess) {
   game.signal(:kill)
-  expect game.wait_for_exit(1s) is not none
+  expect game.wait_for_exit(1s) is some(code) and code != 0
 }
 
 // The game exits with 1, after one line that has these words.
@@ -172,12 +189,8 @@ test "a playback is scored however the game is stopped" {
     first = start()
     playing = press(first, "\r{amina}{and_baraka_1500}\r")
     expect playing.contains("So far") and not playing.contains("Best")
-    match each<unix.SignalKind?>(:term, :hup, :int, :kill, none) {
-      some(signal) => first.signal(signal)
-      none => first.type_text(ctrl_c)
-    }
+    if each(false, true) { kill(first) } else { quit(first, each(Exit.all)) }
 
-    expect first.wait_for_exit(1s) is some(code) and code != 0
     second = start()
     expect has_all(screen(second), ["★★★ Best 12 unaided", "Last run: 12 served"])
     quit(second)
@@ -281,23 +294,15 @@ test "quitting tries once more, by q or a signal" {
   on_machine(() => {
     game = solve_without_saving()
     scenarios.set_disk_fault(:ok)
-    if each(true, false) {
-      quit(game)
-    } else {
-      game.signal(:term)
-      expect game.wait_for_exit(1s) == 143
-    }
-
+    quit(game, each(:q, :sigterm))
     expect_monday_solved()
   })
 }
 
 test "if that fails too, it says why, and the file is as last saved" {
   on_machine(() => {
-    (key, exit_code) = each(("q", 1), (ctrl_c, 130))
     game = solve_without_saving()
-    game.type_text(key)
-    expect game.wait_for_exit(1s) == exit_code
+    quit(game, each(:q, :ctrl_c), save_fails: true)
     expect has_all(screen(game), ["wasn't saved", "full"])
     expect read_file(file) == file_open_on(1)
   })
@@ -445,8 +450,7 @@ test "a hint that r cleared still rules out the mark, even at the next start" {
 }
 
 fn expect_quit_to_find_change(game: HostProcess) {
-  game.type_text("q")
-  expect game.wait_for_exit(1s) == 1
+  quit(game, save_fails: true)
   expect has_all(game.terminal_output(), ["wasn't saved", "file was changed outside the game"])
 }
 
@@ -582,13 +586,7 @@ test "a file that was deleted is written again on quitting" {
     game = start()
     _ = press(game, "\r{amina}{and_baraka_1500}{play}")
     scenarios.remove_file(file)
-    if each(true, false) {
-      quit(game)
-    } else {
-      game.signal(:term)
-      expect game.wait_for_exit(1s) == 143
-    }
-
+    quit(game, each(:q, :sigterm))
     expect_monday_solved()
   })
 }
@@ -599,32 +597,9 @@ test "if the folder of a --save file was deleted, q says so" {
     game = start("--save games/mine")
     _ = press(game, "\r{amina}{and_baraka_1500}{play}")
     change_disk(() => io.remove_tree("games"))
-    game.type_text("q")
-    expect game.wait_for_exit(1s) == 1
+    quit(game, save_fails: true)
     expect has_all(screen(game), ["wasn't saved", "games/mine", "no such file"])
   })
-}
-
-// Every way of quitting that saves, with its exit code when the last save works and when it fails.
-table Exit | code: Int | failure_code: Int {
-  q        | 0         | 1
-  ctrl_c   | 130       | 130
-  sigint   | 130       | 130
-  sigterm  | 143       | 143
-  sighup   | 129       | 129
-}
-
-// Returns the exit code.
-fn leave(game: HostProcess, exit: Exit) -> Int? {
-  match exit {
-    :q => game.type_text("q")
-    :ctrl_c => game.type_text(ctrl_c)
-    :sigint => game.signal(:int)
-    :sigterm => game.signal(:term)
-    :sighup => game.signal(:hup)
-  }
-
-  game.wait_for_exit(1s)
 }
 
 // The lines that the game printed after it put the terminal back.
@@ -663,11 +638,10 @@ test "however the file is lost, every way of quitting leaves all of it or says w
     write_file(file, saved)
     game = start()
     lose_file(loss)
+    quit(game, exit, save_fails: not loss.can_be_mended)
     if loss.can_be_mended {
-      expect leave(game, exit) == exit.code and parting_lines(game).is_empty()
-      expect read_file(file) == saved
+      expect parting_lines(game).is_empty() and read_file(file) == saved
     } else {
-      expect leave(game, exit) == exit.failure_code
       expect parting_lines(game) is [line] and has_all(line, ["wasn't saved", file])
     }
   })
@@ -759,8 +733,7 @@ test "quitting lists the lines that were dropped, and only once" {
     first = start()
     expect screen(first).contains("★★☆ Best 11")
     for key in ["w", escape, "1"] { _ = press(first, key) }
-    exit = each(Exit.all)
-    expect leave(first, exit) == exit.code
+    quit(first, each(Exit.all))
     expect parting_lines(first) == [
       "dropped from day 1: best 1@10:00 2@15:15",
       "dropped from day 1: unaided",
@@ -855,7 +828,8 @@ test "a dropped line is listed even if nothing was saved, or the last save fails
     game = start()
     if each(false, true) {
       scenarios.set_disk_fault(:full)
-      expect press(game, "1").contains("Not saved") and leave(game, :q) == 1
+      expect press(game, "1").contains("Not saved")
+      quit(game, save_fails: true)
     } else {
       quit(game)
     }
