@@ -1,10 +1,6 @@
-import ./testing/samples { order_of, small_town }
+import ./testing/samples { order_of, small_puzzle }
 
-// The target is 4, and the idle score is 2.
-fn small_game(saved: Record) -> Game {
-  made = Puzzle.played_from(small_town(), order_of([(0, 4), (1, 11)])) else panic("no puzzle")
-  Game.new(made, saved)
-}
+fn small_game(saved: Record) -> Game { Game.new(small_puzzle(), saved) }
 
 const serves_three = order_of([(0, 4)])
 const serves_four = order_of([(0, 4), (1, 11)])

@@ -1,62 +1,22 @@
 // A Session runs the view with no terminal.
 import random
 import ./day { Event }
-import ./game { Game }
-import ./progress { Record }
-import ./puzzle { Puzzle }
-import ./testing/samples { order_of, small_town }
 import ./story
+import ./testing/player { Player }
+import ./testing/samples { order_of }
 import ./testing/screens { selected_row, week_rows }
 import ./testing/typing { backspace, delete, down, escape, left, right, shift_tab, up }
 import ./town { Slot, Town, Visit, slot_count }
 
-type Player { app: App, session: ui.Session }
-
-// Day 1 is replaced with the small town, whose target is 4 and whose idle score is 2.
-fn Player.new(size: (Int, Int) = (80, 24)) -> Player {
-  small = Puzzle.played_from(small_town(), order_of([(0, 4), (1, 11)])) else panic("no puzzle")
-  var player = Player.on_day(1, size)
-  player.app.game = Game.new(small)
-  player
-}
-
-// This player has already read the help.
-fn Player.on_day(
-  number: calendar.DayNumber,
-  size: (Int, Int) = (80, 24),
-  saved: Map<calendar.DayNumber, Record> = Map(),
-) -> Player {
-  var app = App.new(number, saved)
-  app.is_reading_help = false
-  Player { app, session: ui.Session.new(size) }
-}
-
-// Returns the text on the screen after these keys.
-fn Player.press(edit self, keys: Str) -> Text {
-  @session.send_keys(keys)
-  @session.render((edit provider) => with ui.View = edit provider { show(edit @app) }).text()
-}
-
-// Lets time pass, and returns every screen that was drawn.
-fn Player.watch(edit self, time: Duration) -> List<Text> {
-  var screens = List<Text>()
-  for _ in 0..time.ms() / 50 {
-    @session.advance(50ms)
-    screens.push(@press(""))
-  }
-
-  screens
-}
-
 test "it starts with the target, and the day as it would go with no runner" {
-  var player = Player.new()
+  var player = Player.in_small_town()
   screen = player.press("")
   expect screen.contains("Day 1: Monday") and screen.contains("Target 4")
   expect screen.contains("9  ×  9") and screen.contains("1  ×  1")
 }
 
 test "the keys arrange visits" {
-  var player = Player.new()
+  var player = Player.in_small_town()
   expect player.press("1{right}{right}").contains("Visit 1: Amina at 09:30")
   expect player.press("2{right}{right}{left}").contains("Visit 2: Baraka at 11:30")
   expect player.press("<").contains("Visit 1: Baraka at 09:30")
@@ -96,13 +56,13 @@ test "each key makes its own edit" {
 }
 
 test "a refusal is explained until the next edit" {
-  var player = Player.new()
+  var player = Player.in_small_town()
   expect player.press("1{left}").contains("can't get there any sooner")
   expect not player.press(right).contains("can't get there any sooner")
 }
 
 test "the day plays out by itself, one customer at a time" {
-  var player = Player.new()
+  var player = Player.in_small_town()
   expect player.press("\r").contains("0 served  0 turned away")
   screens = player.watch(10s)
   expect screens.any(screen => screen.contains("Kiptoo deposits 4") and not screen.contains("×"))
@@ -112,7 +72,7 @@ test "the day plays out by itself, one customer at a time" {
 }
 
 test "the day can be paused, and stepped through in both directions" {
-  var player = Player.new()
+  var player = Player.in_small_town()
   paused = player.press("1\r ")
   expect player.watch(2s).all(screen => screen == paused)
   expect paused.contains("market ─@─ bus stop")
@@ -123,21 +83,21 @@ test "the day can be paused, and stepped through in both directions" {
 }
 
 test "Enter skips to closing, and then goes back to the plan with the results still shown" {
-  var player = Player.new()
+  var player = Player.in_small_town()
   expect player.press("1{right}{right}\r\r").contains("So far: 3 served  1 turned away")
   screen = player.press("\r")
   expect screen.contains("Last run: 3 served  1 turned away") and screen.contains("@-4")
 }
 
 test "the plan can't be changed while the day plays out" {
-  var player = Player.new()
+  var player = Player.in_small_town()
   expect player.press("1\r2x2").contains("Runner 1 of 3")
   _ = player.press(escape)
   expect player.press("2").contains("Runner 2 of 3")
 }
 
 test "the best score appears only at closing, and a worse one doesn't replace it" {
-  var player = Player.new()
+  var player = Player.in_small_town()
   expect not player.press("1{right}{right}\r").contains("Best")
   expect player.press("\r").contains("★☆☆ Best 3")
   screen = player.press("\rc\r\r")
@@ -155,13 +115,6 @@ test "the title bar has the stars that the best score earns" {
   var player = Player.on_day(1)
   player.type_in(order_of(visits))
   expect player.press("\r\r").lines()[0].contains(award)
-}
-
-// Replaces the plan with these visits, plays it to closing, and goes back to planning.
-fn Player.play(edit self, visits: [(Size, Slot)]) -> Text {
-  _ = @press("c")
-  @type_in(order_of(visits))
-  @press("\r\r\r")
 }
 
 test "b brings back the best order, which on a tie is the earlier one" {
@@ -209,7 +162,7 @@ test "the title bar and the week have room for the mark beside any day's number"
 }
 
 test "each day keeps its plan and its best score" {
-  var player = Player.new()
+  var player = Player.in_small_town()
   first = player.press("1{right}{right}\r\r\r")
   second = player.press("n")
   expect second.contains("Day 2: Tuesday") and not second.contains("Best")
@@ -219,7 +172,7 @@ test "each day keeps its plan and its best score" {
 }
 
 test "a day that's left while it plays is scored, and only that day" {
-  var player = Player.new()
+  var player = Player.in_small_town()
   expect not player.press("1{right}{right}\r").contains("Best")
   _ = player.press(each("", escape))
   expect not player.press("n").contains("Best")
@@ -228,7 +181,7 @@ test "a day that's left while it plays is scored, and only that day" {
 }
 
 test "a plan that was never played, or a hint, earns nothing" {
-  var player = Player.new()
+  var player = Player.in_small_town()
   _ = player.press("hh")
   player.type_in(order_of([(0, 4), (1, 11)]))
   screen = player.press("np")
@@ -301,7 +254,7 @@ test "w leaves a playback, which scores it" {
 }
 
 test "the help fits the screen, and holds the day still" {
-  var player = Player.new()
+  var player = Player.in_small_town()
   before = player.press("1\r")
   page = player.press("?")
   expect page.contains("A kiosk holds cash") and page.contains("as often as you like.")
@@ -313,7 +266,7 @@ test "the help fits the screen, and holds the day still" {
 }
 
 test "hints give away the target's order, a visit at a time" {
-  var player = Player.new()
+  var player = Player.in_small_town()
   expect player.press("h").contains("Hint 1 of 2: the target's order visits Amina at 10:00.")
   screen = player.press("hh")
   expect screen.contains("Hint 2 of 2: the target's order visits Baraka at 13:30.")
@@ -321,21 +274,10 @@ test "hints give away the target's order, a visit at a time" {
 }
 
 test "a hint doesn't hide what the runner exchanged there in the last run" {
-  var player = Player.new()
+  var player = Player.in_small_town()
   player.type_in(order_of([(0, 4)]))
   expect player.press("\r\r\rx").lines()[3].trim() == "-4"
   expect player.press("h").lines()[3].trim() == "?-4"
-}
-
-// Adds each visit, and moves it later until it's in its slot.
-fn Player.type_in(edit self, order: [Visit]) {
-  for visit in order {
-    _ = @press("{visit.kiosk + 1}")
-    soonest = @app.game.plan.selected_visit() else panic("it wasn't added")
-    expect not @press(right.repeat(visit.slot - soonest.slot)).contains("…")
-  }
-
-  expect @app.game.plan.order == order
 }
 
 fn follow_hints(number: calendar.DayNumber) {
@@ -361,24 +303,11 @@ test "typing in the hints earns three stars on any day" (number: calendar.DayNum
   follow_hints(number)
 }
 
-// Presses one of the keys that work now, lets a little time pass, and returns the screen.
-fn Player.press_one_of_the_keys(edit self, choice: Size) -> Text {
-  events = @session.active_events()
-  @session.send_event(events[choice % events.size])
-  @session.advance(300ms)
-  screen = @press("")
-  if not @session.has_quit() { return screen }
-
-  // A session that has quit ignores every key, which would leave the rest of a test doing nothing.
-  @session = ui.Session.new((80, 24))
-  @press("")
-}
-
 test "no keys make an order that can't be walked, or a screen that doesn't fit" (
   choices: List<u8>,
 ) {
   set_time_limit(120s)
-  var player = Player.new()
+  var player = Player.in_small_town()
   _ = player.press("")
   for choice in choices {
     // Inventing the later days would take most of this test's time.
@@ -570,13 +499,13 @@ test "every screen says so when progress isn't saved, and has room for the rest"
 }
 
 test "a small window is told what's needed, and q still quits" {
-  var player = Player.new(each((79, 24), (80, 23)))
+  var player = Player.in_small_town(each((79, 24), (80, 23)))
   expect player.press("").contains("needs 80 columns and 24 rows")
   _ = player.press("q")
   expect player.session.has_quit()
 }
 
 test "a screen of any size can be drawn" (columns: u8, rows: u8) {
-  var player = Player.new((Int(columns), Int(rows)))
+  var player = Player.in_small_town((Int(columns), Int(rows)))
   _ = player.press("")
 }

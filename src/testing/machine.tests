@@ -1,8 +1,8 @@
 // A simulated machine with the real main installed, and the progress file on its disk.
 import io
 import server/scenarios { read_file }
-import /src/main
-import /src/town { clock_time }
+import ../main
+import ../town { clock_time }
 
 pub const home = "HOME=/home/ann"
 pub const file = "/home/ann/.local/state/cash-runner/progress"

@@ -1,5 +1,6 @@
 // A small town for the other tests, which can be worked through by hand.
 import ../money { Request, Till }
+import ../puzzle { Puzzle }
 import ../town { Kiosk, Place, Slot, Town, Visit, slot_count }
 
 // The kiosk opens with 5 in cash and 5 in credit.
@@ -19,6 +20,11 @@ pub fn small_town() -> Town {
     bag_limit: 6,
     max_visits: 3,
   }
+}
+
+// The target is 4, and the idle score is 2.
+pub fn small_puzzle() -> Puzzle {
+  Puzzle.played_from(small_town(), order_of([(0, 4), (1, 11)])) else panic("no puzzle")
 }
 
 // Builds an order from the kiosk and the slot of each visit.
