@@ -1,16 +1,15 @@
 // These tests start the real main again and again on one simulated machine.
 import file_details
 import io
-import sim
 import server/scenarios { read_file, start_command, write_file }
 import ./testing/machine {
-  change_disk, file, file_open_on, file_with_visit, home, on_machine, saved_lines, saved_text,
+  file, file_open_on, file_with_visit, home, on_machine, saved_lines, saved_text,
 }
-import ./testing/running { Exit, RunningGame, start }
+import ./testing/running { Exit, RunningGame, expect_monday_solved, start }
 import ./testing/screens { below_title, has_all, help_text, week_rows }
 import ./testing/typing {
-  amina, and_baraka_1430, and_baraka_1500, and_baraka_1530, backspace, ctrl_c, down, escape, left,
-  play, right, tuesday_order, up,
+  amina, and_baraka_1430, and_baraka_1500, and_baraka_1530, backspace, down, escape, left, play,
+  right, tuesday_order, up,
 }
 
 with scenarios
@@ -210,12 +209,6 @@ fn solve_without_saving() -> RunningGame {
   game
 }
 
-fn expect_monday_solved() {
-  var game = start("--day 1")
-  expect game.screen().contains("★★★ Best 12 unaided")
-  game.quit()
-}
-
 test "what couldn't be saved is saved with the next change" {
   on_machine(() => {
     var first = solve_without_saving()
@@ -399,212 +392,6 @@ test "a hint that r cleared still rules out the mark, even at the next start" {
     solved = game.press("{amina}{and_baraka_1500}{play}")
     expect solved.contains("★★★ Best 12") and not solved.contains("unaided")
     game.quit()
-  })
-}
-
-fn expect_quit_to_find_change(game: RunningGame) {
-  game.quit(save_fails: true)
-  expect has_all(game.process.terminal_output(), [
-    "wasn't saved",
-    "file was changed outside the game",
-  ])
-}
-
-test "a game leaves alone what a second one saved once the lock file was deleted" {
-  on_machine(() => {
-    var first = start()
-    first.type_keys("\r1")
-    scenarios.remove_file("{file}.lock")
-    var second = start()
-    second.type_keys("c{amina}{and_baraka_1500}{play}")
-    second.quit()
-
-    saved = saved_text()
-    expect has_all(first.press(right), ["Visit 1: Amina at 09:00", "Not saved"])
-    expect read_file(file) == saved
-    expect_quit_to_find_change(first)
-    expect read_file(file) == saved
-    expect_monday_solved()
-  })
-}
-
-test "an edited file is left alone until its old contents come back" {
-  on_machine(() => {
-    var game = start()
-    game.type_keys("\r1")
-    saved = saved_text()
-    edited = saved.replace("plan 1@08:30", "plan 1@11:30")
-    write_file(file, edited)
-    expect game.press(right).contains("Not saved") and read_file(file) == edited
-
-    write_file(file, saved)
-    expect not game.press(right).contains("Not saved")
-    expect read_file(file) == saved.replace("plan 1@08:30", "plan 1@09:30")
-
-    write_file(file, edited)
-    game.quit()
-    expect read_file(file) == edited
-  })
-}
-
-// What may happen while a game runs. All but a key are done to the file from outside.
-type Step = key | replace_byte(at: u8, byte: u8) | cut_at(u8) | append(u8) | restore(u8) | delete
-
-// Twelve keys can't move a visit out of the day.
-type Steps = List<Step> where it.size <= 12
-
-test "whatever is done to the file, a game replaces only what it last wrote" (steps: Steps) {
-  set_time_limit(120s)
-  on_machine(() => {
-    var game = start()
-    game.type_keys("\r1")
-    var slot = 1, written: List<List<u8>> = [file_with_visit(slot)]
-    var expected: List<u8>? = written[0]
-    for step in steps + [Step.key] {
-      var contents = copy written[written.size - 1]
-      match step {
-        :replace_byte(at, byte) => contents[Int(at) % contents.size] = byte
-        :cut_at(size) => contents.truncate(size)
-        :append(byte) => contents.push(byte)
-        :restore(back) => contents = written[written.size - 1 - Int(back) % written.size]
-        :delete => {
-          if expected is not none { scenarios.remove_file(file) }
-          expected = none
-          continue
-        }
-        :key => {
-          slot += 1
-          can_save = expected is none or expected == contents
-          if can_save {
-            expected = file_with_visit(slot)
-            written.push(file_with_visit(slot))
-          }
-
-          expect game.press(right).contains("Not saved") == not can_save
-          expect scenarios.read_file_bytes(file) == expected
-          continue
-        }
-      }
-
-      write_file(file, contents)
-      expected = contents
-    }
-
-    if written.last() == file_with_visit(slot) {
-      game.quit()
-    } else {
-      expect_quit_to_find_change(game)
-    }
-
-    expect scenarios.read_file_bytes(file) == expected
-  })
-}
-
-test "a save that fails after it reached the file doesn't stop the next one" {
-  on_machine(() => {
-    var game = start()
-    game.type_keys("\r1")
-
-    // The first sync is of the new contents, and the second is of their name.
-    scenarios.main_host().edit_disk((edit disk) => disk.syncs_before_failure = 1)
-    expect game.press(right).contains("Not saved") and saved_text().contains("plan 1@09:00")
-    expect game.press(right).contains("Not saved") and saved_text().contains("plan 1@09:00")
-    scenarios.main_host().edit_disk((edit disk) => disk.syncs_before_failure = none)
-    expect not game.press(right).contains("Not saved") and saved_text().contains("plan 1@10:00")
-    game.quit()
-  })
-}
-
-test "a backup that's restored during a save is never replaced by a later one" {
-  on_machine(() => {
-    var game = start()
-    game.type_keys("\r1")
-    operation = each(1..=30)
-    (_, restore) = sim.pause_at_file_operation(
-      operation,
-      1m,
-      () => game.type_keys(right),
-      _ => write_file(file, file_with_visit(9)),
-    )
-
-    if operation == 30 { expect restore is none }  // So no operation was left out.
-
-    // It's lost only if it comes between the save's last look at the file and its rename.
-    is_kept = scenarios.read_file_bytes(file) == file_with_visit(9)
-    if operation <= 10 { expect is_kept }
-    expect game.press(right).contains("Not saved") == is_kept
-    expect scenarios.read_file_bytes(file) == file_with_visit(if is_kept { 9 } else { 3 })
-  })
-}
-
-test "a file that was deleted is written again on quitting" {
-  on_machine(() => {
-    var game = start()
-    game.type_keys("\r{amina}{and_baraka_1500}{play}")
-    scenarios.remove_file(file)
-    game.quit(each(:q, :sigterm))
-    expect_monday_solved()
-  })
-}
-
-test "if the folder of a --save file was deleted, q says so" {
-  on_machine(settings: [], () => {
-    change_disk(() => io.make_folders("games"))
-    var game = start("--save games/mine")
-    game.type_keys("\r{amina}{and_baraka_1500}{play}")
-    change_disk(() => io.remove_tree("games"))
-    game.quit(save_fails: true)
-    expect has_all(game.screen(), ["wasn't saved", "games/mine", "no such file"])
-  })
-}
-
-table Loss             | can_be_mended: Bool {
-  file_deleted         | true
-  folders_deleted      | true
-  deleted_on_full_disk | false
-  file_now_a_folder    | false
-  folder_now_a_file    | false
-}
-
-fn lose_file(loss: Loss) {
-  scenarios.remove_file(file)
-  match loss {
-    :file_deleted => {}
-    :folders_deleted => change_disk(() => io.remove_tree("/home/ann/.local"))
-    :deleted_on_full_disk => scenarios.set_disk_fault(:full)
-    :file_now_a_folder => change_disk(() => io.make_folders(file))
-    :folder_now_a_file => {
-      change_disk(() => io.remove_tree("/home/ann/.local"))
-      write_file("/home/ann/.local", "")
-    }
-  }
-}
-
-test "however the file is lost, every way of quitting leaves all of it or says why not" {
-  set_time_limit(120s)
-  on_machine(() => {
-    (loss, exit) = (each(Loss.all), each(Exit.all))
-    saved = file_open_on(1) + "\nday 1\nhints 1\n\nday 90\nhints 2\n"
-    write_file(file, saved)
-    var game = start()
-    lose_file(loss)
-    game.quit(exit, save_fails: not loss.can_be_mended)
-    if loss.can_be_mended {
-      expect game.parting_lines().is_empty() and read_file(file) == saved
-    } else {
-      expect game.parting_lines() is [line] and has_all(line, ["wasn't saved", file])
-    }
-  })
-}
-
-test "however the file is lost, a change writes it again or says that it couldn't" {
-  on_machine(() => {
-    var game = start()
-    game.type_keys("\r1")
-    loss = each(Loss.all)
-    lose_file(loss)
-    expect game.press(right).contains("Not saved") == not loss.can_be_mended
-    if loss.can_be_mended { expect scenarios.read_file_bytes(file) == file_with_visit(2) }
   })
 }
 

@@ -67,3 +67,9 @@ pub fn RunningGame.parting_lines(self) -> List<Text> {
   after = output.cut_text("\x1b[?1049l").1 else panic("it didn't leave its screen")
   after.lines().filter_map(line => Text(try line.cut_text("cash-runner: ").1))
 }
+
+pub fn expect_monday_solved() {
+  var game = start("--day 1")
+  expect game.screen().contains("★★★ Best 12 unaided")
+  game.quit()
+}
