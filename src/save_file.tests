@@ -1,0 +1,72 @@
+// Which files a game can start with, and that it keeps other games out.
+import server/scenarios { read_file, start_command, write_file }
+import ./testing/machine { file, file_open_on, on_machine }
+import ./testing/running { start }
+import ./testing/screens { has_all, help_text }
+
+with scenarios
+
+// The game exits with 1, after one line that has these words.
+fn expect_refusal(arguments: Str, words: [Str]) {
+  game = start_command(arguments, has_terminal: true)
+  expect game.wait_for_exit(1s) == 1
+  said = game.terminal_output()
+  expect said.lines().size == 1 and has_all(said, words)
+}
+
+test "a file that can't be used is named, and left as it was" {
+  on_machine(settings: ["HOME=/here/notes.txt"], () => {
+    contents: List<u8> = each(copy "buy milk".bytes, [], [0xff, 0xfe])
+    write_file("notes.txt", contents)
+    expect_refusal("--save notes.txt", ["notes.txt", "isn't a progress file"])
+    expect_refusal("--save /here", ["/here", "can't read it"])
+    expect_refusal("--save nowhere/mine", ["nowhere/mine", "no such file or folder"])
+    expect_refusal("", ["cash-runner/progress", "can't make its folder"])
+    expect scenarios.read_file_bytes("notes.txt") == contents
+      and read_file("notes.txt.lock") is none
+
+    scenarios.set_disk_fault(:full)
+    expect_refusal("--save mine", ["mine", "can't make it"])
+    expect read_file("mine") is none
+  })
+}
+
+test "a second game can't use the first one's file, under any name" {
+  on_machine(settings: [], () => {
+    var first = start("--save mine")
+    expect_refusal("--save mine", ["mine", "another game is using it"])
+    first.type_keys("\rn1")
+    saved = read_file("mine")
+    scenarios.main_host().run_function(() => file_details.make_symlink("mine", "link"))
+    for name in ["mine", "/here/mine", "link"] {
+      expect_refusal("--save {name} --day 3", [name, "another game is using it"])
+    }
+
+    for arguments in ["--save yours", "--no-save"] {
+      var other = start(arguments)
+      expect has_all(other.screen(), [help_text, "Day 1:"])
+      other.type_keys("\r2")
+      other.quit()
+    }
+
+    expect read_file("mine") == saved
+    first.quit()
+    start("--save link").quit()
+  })
+}
+
+test "of games that start together, just one gets the file" {
+  on_machine(() => {
+    games = simulate(only: [], () => {
+      started = List.filled_by(3, at => start_command("--day {7 * at + 1}", has_terminal: true))
+      scenarios.wait(1m)
+      started
+    })
+
+    expect games.count(game => game.exit_code() == 1) == 2
+    winner = games.find_where(game => game.exit_code() is none) else panic("none is running")
+    expect read_file(file) == file_open_on(7 * winner + 1)
+    games[winner].type_text("q")
+    expect games[winner].wait_for_exit(1s) == 0
+  })
+}
