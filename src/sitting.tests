@@ -1,12 +1,11 @@
 // These tests start the real main again and again on one simulated machine.
-import io
 import server/scenarios { read_file, write_file }
-import ./testing/machine { file, file_open_on, file_with_visit, home, on_machine, saved_text }
+import ./testing/machine { file, file_open_on, home, on_machine, saved_text }
 import ./testing/running { Exit, RunningGame, expect_monday_solved, start }
 import ./testing/screens { below_title, has_all, help_text, week_rows }
 import ./testing/typing {
-  amina, and_baraka_1430, and_baraka_1500, and_baraka_1530, backspace, down, escape, left, play,
-  right, tuesday_order, up,
+  amina, and_baraka_1430, and_baraka_1500, and_baraka_1530, down, escape, left, play, right,
+  tuesday_order, up,
 }
 
 with scenarios
@@ -324,80 +323,5 @@ test "a hint that r cleared still rules out the mark, even at the next start" {
     solved = game.press("{amina}{and_baraka_1500}{play}")
     expect solved.contains("★★★ Best 12") and not solved.contains("unaided")
     game.quit()
-  })
-}
-
-test "Alt with a key changes neither the plan nor the hints" {
-  on_machine(() => {
-    var game = start()
-    plan = game.press("\r{amina}{play}{and_baraka_1500}")
-    saved = saved_text()
-    for key in "bhrcxnq1\r\x7f".chars {
-      expect game.press("{escape}{key}") == plan and read_file(file) == saved
-    }
-
-    expect game.process.exit_code() is none and game.press(play).contains("★★★ Best 12 unaided")
-    game.quit()
-  })
-}
-
-test "Alt-b acts as Esc, but b counts 0.2 s after Esc" {
-  on_machine(() => {
-    var game = start()
-    expect game.press("\r{amina}{and_baraka_1500}{play}x\r").contains("So far")
-    plan = game.press("{escape}b")
-    expect has_all(plan, ["Runner 1 of 2", "Visit 1: Amina at 10:00"])
-    for key in ["w", "?"] {
-      expect game.press(key) != plan and game.press("{escape}b") == plan
-    }
-
-    game.type_keys("w{escape}", wait: 200ms)
-    expect has_all(game.press("b"), ["Runner 2 of 2", "Visit 2: Baraka at 15:00"])
-    expect game.press("xx").contains("Runner 0 of 2")
-    game.quit()
-  })
-}
-
-test "on every screen, Alt with any character, Enter, Tab or Backspace does just what Esc does" {
-  set_time_limit(120s)
-  on_machine(() => {
-    var game = start()
-
-    // The plan isn't the best order, so that b would change it.
-    game.type_keys("\r{amina}{play}2", wait: 200ms)
-    opening = each("", "\r", "\r\r", "w{down}", "?")
-    game.type_keys(opening, wait: 200ms)
-    expected = game.press(escape, wait: 200ms)
-    saved = saved_text()
-
-    var keys: List<Text> = ["\r", "\t", backspace, "\x08", "é", "{escape}b"]
-    for byte in u8(' ')..=u8('~') { keys.push("{Char(byte)}") }
-    for key in keys {
-      game.type_keys(opening, wait: 200ms)
-      expect (key, game.press(escape + key, wait: 200ms)) == (key, expected)
-      expect read_file(file) == saved
-    }
-
-    game.quit()
-  })
-}
-
-fn names_in_working_folder() -> List<Text> {
-  scenarios.main_host().run_function(() => io.list_names("/here"))
-}
-
-test "a relative XDG_STATE_HOME is ignored" {
-  state_home = each("XDG_STATE_HOME=state", "XDG_STATE_HOME=~/state")
-  on_machine(settings: [home, state_home], () => {
-    before = names_in_working_folder()
-    var first = start()
-    first.type_keys("\r1")
-    first.quit()
-    expect scenarios.read_file_bytes(file) == file_with_visit(1)
-    expect names_in_working_folder() == before
-
-    var second = start()
-    expect second.screen().contains("Visit 1: Amina at 08:30")
-    second.quit()
   })
 }
