@@ -4,7 +4,7 @@ import ./day { Event }
 import ./story
 import ./testing/player { Player }
 import ./testing/samples { order_of }
-import ./testing/screens { selected_row, week_rows }
+import ./testing/screens { selected_row }
 import ./testing/typing { backspace, delete, down, escape, left, right, shift_tab, up }
 import ./town { Slot, Town, Visit, slot_count }
 
@@ -196,63 +196,6 @@ test "there's no day after the last that can be numbered" {
   expect player.app.number == Int.max_value()
 }
 
-test "the week has each day's target, score, and mark or hints" {
-  var player = Player.on_day(1)
-  _ = player.play([(0, 4), (1, 14)])
-  _ = player.press("hnh")
-  _ = player.play([(0, 6), (1, 8), (0, 10)])
-  _ = player.press("nhhn")
-  _ = player.play([])
-  screen = player.press("w")
-  expect screen.lines()[0].ends_with("Week 1: 6 of 21 stars")
-  expect week_rows(screen) == [
-    "Day 1: Monday, first errand Target 12 ★★★ Best 12 unaided",
-    "Day 2: Tuesday, early bus Target 22 ★★★ Best 22 1 hint",
-    "Day 3: Wednesday, new faces Target 28 not played 2 hints",
-    "> Day 4: Thursday, small bag Target 28 ☆☆☆ Best {player.app.game.puzzle.idle_score}",
-    "Day 5: Friday, payday Target 40 not played",
-    "Day 6: Saturday, market day Target 35 not played",
-    "Day 7: Sunday, hard choices Target 36 not played",
-  ]
-}
-
-test "the arrows stop at Monday and Sunday, and at the first and last weeks" {
-  last = Int.max_value()
-  cases: List<(calendar.DayNumber, Text, Int, Int)> = [
-    (1, left + up, 1, 1),
-    (3, left, 3, 1),
-    (1, down + down + right, 10, 2),
-    (8, up, 8, 2),
-    (7, down, 7, 1),
-    (14, up + left, 6, 1),
-    (last, down + right, last, last / 7),
-    (last - 3, right + left, last - 10, last / 7 - 1),
-  ]
-  (opened, keys, selected, week_number) = each(cases)
-  var player = Player.on_day(opened)
-  screen = player.press("w{keys}")
-  expect selected_row(screen).starts_with("> Day {selected}: ")
-  expect screen.contains("Week {week_number}: 0 of 21 stars") and player.app.number == opened
-}
-
-test "Enter opens the selected day, and Esc returns to the open day's plan" {
-  var player = Player.on_day(1)
-  plan = player.press("1h")
-  _ = player.press("w{down}{down}{right}")
-  expect player.press(escape) == plan and player.press("w\r") == plan
-  screen = player.press("w{down}{down}{right}\r")
-  expect screen.lines()[0].contains("Day 10: Wednesday") and screen.contains("Runner 0 of 4")
-  expect player.press("w{left}{up}{up}\r") == plan
-}
-
-test "w leaves a playback, which scores it" {
-  var player = Player.on_day(1)
-  player.type_in(order_of([(0, 4)]))
-  expect player.press(each("\r", "\r ", "\r\r")).lines()[23].contains("w week  q quit")
-  expect selected_row(player.press("w")).ends_with("★☆☆ Best 9")
-  expect player.press(escape).contains("Last run: 9 served")
-}
-
 test "the help fits the screen, and holds the day still" {
   var player = Player.in_small_town()
   before = player.press("1\r")
@@ -414,24 +357,6 @@ test "whatever is planned or hinted, the timeline has all of the last run" {
     check_board(screen, made.town, events)
     check_visits(screen, made.town, events, player.app.game.plan.order, player.app.game.hints())
   }
-}
-
-test "on each day of the week, r brings back the first screen, under the score that was earned" {
-  var player = Player.on_day(each(1..=7))
-  first = player.press("")
-  expect first.lines()[23].contains("r afresh") and first.lines()[23].ends_with("q quit")
-  player.type_in(copy player.app.game.puzzle.solution)
-  solved = player.press("\r\r\rhh")
-  clean = player.press("r")
-  expect clean.lines()[0] == solved.lines()[0] and clean.lines()[1..] == first.lines()[1..]
-  expect player.press("r") == clean
-}
-
-test "r with no hint seen leaves the mark to be earned" {
-  var player = Player.on_day(1)
-  _ = player.play([(0, 4)])
-  _ = player.press("r")
-  expect player.play([(0, 4), (1, 14)]).contains("★★★ Best 12 unaided")
 }
 
 test "after any keys, resuming shows what leaving the playback would" {

@@ -1,7 +1,8 @@
 // A game that's running on the simulated machine, in a terminal of 80 columns and 24 rows.
 import extra/tui
 import server/scenarios { HostProcess, becomes_true, start_command }
-import ./typing { ctrl_c }
+import ./screens { has_all }
+import ./typing { ctrl_c, tuesday_order }
 
 // `pane` is a terminal emulator, which has been sent the first `bytes_shown` of the game's output.
 pub type RunningGame { pub readonly process: HostProcess, pane: tui.Pane, bytes_shown: Size = 0 }
@@ -72,4 +73,18 @@ pub fn expect_monday_solved() {
   var game = start("--day 1")
   expect game.screen().contains("★★★ Best 12 unaided")
   game.quit()
+}
+
+// Solves day 2 with a hint, across a kill and a q.
+pub fn solve_tuesday() {
+  var first = start()
+  expect first.press("\rnh").contains("Hint 1 of 3")
+  first.kill()
+
+  var second = start()
+  expect has_all(second.screen(), ["Day 2:", "order visits Amina at 11:00"])
+  expect second.press(tuesday_order).contains("Visit 3: Amina at 13:00")
+  status = second.press("\r").lines()[1]
+  expect status.contains("So far") and status.trim() < "12:00"
+  second.quit()
 }
