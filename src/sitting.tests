@@ -1,11 +1,22 @@
 // What one run of the game saves and the next resumes, and what happens when a save fails.
+import random
 import server/scenarios { read_file }
 import ./testing/machine { file, file_open_on, home, on_machine, saved_text }
+import ./testing/player { Player }
 import ./testing/running { Exit, RunningGame, expect_monday_solved, solve_tuesday, start }
 import ./testing/screens { has_all, help_text }
 import ./testing/typing { amina, and_baraka_1430, and_baraka_1500, and_baraka_1530, play }
 
 with scenarios
+
+// Starts on day 1, fills the disk, and solves the day.
+fn solve_without_saving() -> RunningGame {
+  var game = start()
+  expect not game.press("\r").contains("Not saved")
+  scenarios.set_disk_fault(:full)
+  expect has_all(game.press("{amina}{and_baraka_1500}\r\r"), ["★★★ Best 12", "Not saved"])
+  game
+}
 
 test "the plan, the last run and the best order are there at the next start" {
   on_machine(() => {
@@ -68,6 +79,23 @@ test "a playback is scored however the game is stopped" {
   })
 }
 
+test "after any keys, resuming shows what leaving the playback would" {
+  set_time_limit(120s)
+  var player = Player.on_day(1), rng = random.new(each(1..=4))
+  _ = player.press("")
+  for _ in 0..10 {
+    for _ in 0..25 { _ = player.press_one_of_the_keys(rng.below(1 << 20)) }
+    var resumed = Player.on_day(1, saved: player.app.progress().days)
+    player.app.is_reading_help = false
+    player.app.leave_week(1)
+    player.app.game.leave_playback()
+    expect resumed.app.progress() == player.app.progress()
+
+    // The selection isn't kept, so this stops at the end of the board.
+    expect resumed.press("").lines()[..12] == player.press("").lines()[..12]
+  }
+}
+
 test "the help opens only the first time, and --day changes the open day" {
   on_machine(settings: [home, "XDG_STATE_HOME=/state/ann"], () => {
     start("--day 8").kill()
@@ -77,15 +105,6 @@ test "the help opens only the first time, and --day changes the open day" {
     expect read_file("/state/ann/cash-runner/progress") == file_open_on(2)
     expect read_file(file) is none
   })
-}
-
-// Starts on day 1, fills the disk, and solves the day.
-fn solve_without_saving() -> RunningGame {
-  var game = start()
-  expect not game.press("\r").contains("Not saved")
-  scenarios.set_disk_fault(:full)
-  expect has_all(game.press("{amina}{and_baraka_1500}\r\r"), ["★★★ Best 12", "Not saved"])
-  game
 }
 
 test "what couldn't be saved is saved with the next change" {
