@@ -111,3 +111,21 @@ test "on every screen, Alt with any character, Enter, Tab or Backspace does just
     game.quit()
   })
 }
+
+test "Alt with an arrow or Delete acts as Esc, in either form that a terminal sends"
+    with scenarios {
+  on_machine(() => {
+    (alt_right, alt_delete, alt_left) = each(
+      (escape + right, escape + delete, escape + left),
+      ("\x1b[1;3C", "\x1b[3;3~", "\x1b[1;3D"),
+    )
+    var game = start()
+    plan = game.press("\r{amina}")
+    saved = saved_text()
+    for key in [alt_right, alt_delete] { expect game.press(key) == plan and saved_text() == saved }
+
+    expect game.press("\r").contains("So far")
+    expect has_all(game.press(alt_left), ["Last run:", "Runner 1 of 2", "Visit 1: Amina at 10:00"])
+    game.quit()
+  })
+}

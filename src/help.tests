@@ -1,5 +1,7 @@
 // The page that explains the game.
 import ./testing/player { Player }
+import ./testing/screens { help_text }
+import ./testing/typing { amina, escape }
 
 test "the help fits the screen, and holds the day still" {
   var player = Player.in_small_town()
@@ -11,4 +13,14 @@ test "the help fits the screen, and holds the day still" {
   expect not page.contains("…")
   _ = player.watch(2s)
   expect player.press(each("\r", "?", " ")) == before
+}
+
+test "a paused playback outlasts p on day 1, and the help, where n, w and h do nothing" {
+  var player = Player.on_day(1)
+  paused = player.press("{amina}\r ")
+  expect paused.contains("Space resume") and player.press("p") == paused
+  page = player.press("?")
+  expect page.contains(help_text)
+  for key in ["n", "w", "h"] { expect player.press(key) == page }
+  expect player.press(escape) == paused and player.app.game.hints().is_empty()
 }

@@ -1,8 +1,11 @@
 // What holds on every screen: that the timeline is true, that it all fits, and "Not saved".
 import random
+import server/scenarios
 import ./day { Event }
 import ./story
+import ./testing/machine { on_machine, saved_text }
 import ./testing/player { Player }
+import ./testing/running { start }
 import ./testing/screens { selected_row }
 import ./town { Slot, Town, Visit, slot_count }
 
@@ -184,4 +187,22 @@ test "a small window is told what's needed, and q still quits" {
 test "a screen of any size can be drawn" (columns: u8, rows: u8) {
   var player = Player.in_small_town((Int(columns), Int(rows)))
   _ = player.press("")
+}
+
+test "keys do nothing in a small window, and a large one has the screen in its middle"
+    with scenarios {
+  on_machine(() => {
+    var game = start()
+    plan = game.press("\r1")
+    saved = saved_text()
+    expect game.resize(79, 24).contains("needs 80 columns")
+    for key in ["x", "h", "n"] {
+      game.type_keys(key)
+      expect saved_text() == saved
+    }
+
+    moved = plan.lines().map(line => if line.is_empty() { "" } else { " ".repeat(10) + line })
+    expect game.resize(100, 30).trim_end() == "\n\n\n" + moved.join("\n")
+    game.quit()
+  })
 }

@@ -1,6 +1,7 @@
 // The day playing out, and the keys that move it.
 import ./testing/player { Player }
-import ./testing/typing { escape, left, right }
+import ./testing/screens { gauge_under }
+import ./testing/typing { amina, and_baraka_1500, escape, left, right }
 
 test "the day plays out by itself, one customer at a time" {
   var player = Player.in_small_town()
@@ -35,4 +36,15 @@ test "the plan can't be changed while the day plays out" {
   expect player.press("1\r2x2").contains("Runner 1 of 3")
   _ = player.press(escape)
   expect player.press("2").contains("Runner 2 of 3")
+}
+
+test "the gauges follow the day to closing, and the plan has them as the kiosks open" {
+  var player = Player.on_day(1)
+  closing = player.press("{amina}{and_baraka_1500}\r\r")
+  expect gauge_under(closing, "Amina") == "16 ████████ 0"
+  expect gauge_under(closing, "Baraka") == "0 ░░░░░░░░ 16"
+
+  plan = player.press("\r")
+  expect gauge_under(plan, "Amina") == "10 █████░░░ 6"
+  expect gauge_under(plan, "Baraka") == "6 ███░░░░░ 10"
 }

@@ -1,4 +1,4 @@
-// A game that's running on the simulated machine, in a terminal of 80 columns and 24 rows.
+// A game that's running on the simulated machine, in a terminal that starts at 80 by 24.
 import extra/tui
 import server/scenarios { HostProcess, becomes_true, start_command }
 import ./screens { has_all }
@@ -31,6 +31,15 @@ pub fn RunningGame.type_keys(self, keys: Str, wait: Duration = 1s) {
 // Returns the screen after these keys.
 pub fn RunningGame.press(edit self, keys: Str, wait: Duration = 1s) -> Text {
   @type_keys(keys, wait)
+  @screen()
+}
+
+// Returns the screen at its new size.
+pub fn RunningGame.resize(edit self, columns: tui.Dimension, rows: tui.Dimension) -> Text {
+  _ = @screen()  // What the game has sent so far was meant for the old size.
+  @pane.resize(columns, rows)
+  @process.resize(columns, rows)
+  scenarios.wait(1s)
   @screen()
 }
 

@@ -15,3 +15,10 @@ pub fn selected_row(screen: Str) -> Text {
   [row] = week_rows(screen).filter(line => line.starts_with(">")) else panic("not one selection")
   row
 }
+
+// Returns the cash, the bar and the credit that are under a kiosk's name.
+pub fn gauge_under(screen: Str, name: Str) -> Text {
+  lines = screen.lines()
+  row = lines.find_where(line => line.words().get(1) == name) else panic("there's no such kiosk")
+  lines[row + 1].words().list()[..3].join(" ")
+}
