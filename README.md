@@ -179,7 +179,7 @@ progress, when you first open that day or its week after starting the game. That
   during a save, and games that start together.
 - That a file that was changed from outside is then left alone. Generated edits, deletions and
   restored copies come between keys, and a backup is restored at each step of a save.
-- That quitting leaves a file or says why not, for five ways to quit and five ways to lose the file.
+- That quitting leaves a file or says why not, for six ways to quit and five ways to lose the file.
 - That quitting lists just the orders and marks that were dropped, for generated files.
 - Where the file goes, for each kind of HOME and XDG_STATE_HOME.
 - That with 2,000 days kept, starting and each key take under a second.

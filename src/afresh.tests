@@ -1,6 +1,6 @@
 // Starting a day afresh with r.
 import server/scenarios { read_file }
-import ./testing/machine { file, on_machine }
+import ./testing/machine { file, on_machine, saved_lines }
 import ./testing/player { Player }
 import ./testing/running { start }
 import ./testing/screens { below_title, has_all, week_rows }
@@ -127,6 +127,19 @@ test "a hint that r cleared still rules out the mark, even at the next start" wi
 
     solved = game.press("{amina}{and_baraka_1500}{play}")
     expect solved.contains("★★★ Best 12") and not solved.contains("unaided")
+    game.quit()
+  })
+}
+
+test "the file counts the hints since r, and remembers that there were others" with scenarios {
+  on_machine(() => {
+    game = start()
+    game.type_keys("\rh")
+    expect saved_lines(1) == ["hints 1"]
+    game.type_keys("r")
+    expect saved_lines(1) == ["hinted"]
+    game.type_keys("h")
+    expect saved_lines(1) == ["hints 1", "hinted"]
     game.quit()
   })
 }

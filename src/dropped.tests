@@ -119,3 +119,17 @@ test "a dropped line is listed even if nothing was saved, or the last save fails
     expect read_file(file) == text
   })
 }
+
+test "Esc and Ctrl-C together say why the last save failed, and then what was dropped" {
+  on_machine(() => {
+    write_file(file, file_open_on(1) + "day 1\nbest 1@10:15\n")
+    var game = start()
+    write_file(file, "")
+    expect game.press("1").contains("Not saved")
+    game.quit(:escape_ctrl_c, save_fails: true)
+    expect saved_text() == ""
+    expect game.process.stderr().lines() is [reason, listed]
+      and reason.ends_with("the file was changed outside the game")
+      and listed == "cash-runner: dropped from day 1: best 1@10:15"
+  })
+}

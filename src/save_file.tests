@@ -1,6 +1,6 @@
 // Which files a game can start with, and that it keeps other games out.
 import server/scenarios { read_file, start_command, write_file }
-import ./testing/machine { file, file_open_on, on_machine }
+import ./testing/machine { change_disk, file, file_open_on, file_with_visit, on_machine }
 import ./testing/running { start }
 import ./testing/screens { has_all, help_text }
 
@@ -68,5 +68,21 @@ test "of games that start together, just one gets the file" {
     expect read_file(file) == file_open_on(7 * winner + 1)
     games[winner].type_text("q")
     expect games[winner].wait_for_exit(1s) == 0
+  })
+}
+
+test "a link stays a link, and the file that it leads to is the one that's saved and locked" {
+  on_machine(() => {
+    change_disk(() => io.make_folders("games"))
+    write_file("games/mine", file_open_on(1))
+    change_disk(() => file_details.make_symlink("games/mine", "link"))
+    game = start("--save link")
+    game.type_keys("1")
+    game.quit()
+
+    target = scenarios.main_host().run_function(() => file_details.link_target("link"))
+    expect target == "games/mine"
+    expect scenarios.read_file_bytes("games/mine") == file_with_visit(1)
+    expect read_file("games/mine.lock") == "" and read_file("link.lock") is none
   })
 }

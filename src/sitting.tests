@@ -1,11 +1,11 @@
 // What one run of the game saves and the next resumes, and what happens when a save fails.
 import random
-import server/scenarios { read_file }
+import server/scenarios { read_file, write_file }
 import ./testing/machine { file, file_open_on, home, on_machine, saved_text }
 import ./testing/player { Player }
 import ./testing/running { Exit, RunningGame, expect_monday_solved, solve_tuesday, start }
 import ./testing/screens { has_all, help_text }
-import ./testing/typing { amina, and_baraka_1430, and_baraka_1500, and_baraka_1530, play }
+import ./testing/typing { amina, and_baraka_1430, and_baraka_1500, and_baraka_1530, play, right }
 
 with scenarios
 
@@ -104,6 +104,23 @@ test "the help opens only the first time, and --day changes the open day" {
     second.kill()
     expect read_file("/state/ann/cash-runner/progress") == file_open_on(2)
     expect read_file(file) is none
+  })
+}
+
+test "a file that was typed by hand is tidied only when there's a change to save" {
+  on_machine(() => {
+    typed = file_open_on(1) + "day 9\nhints 99\nday 1\nhints 99\nplan 01@8:30\n"
+    write_file(file, typed)
+    var first = start()
+    expect first.screen().contains("Hint 2 of 2")
+    first.quit()
+    expect saved_text() == typed and first.process.stderr() == ""
+
+    second = start()
+    second.type_keys(right)
+    second.quit()
+    expect saved_text() == file_open_on(1) + "\nday 1\nplan 1@09:00\nhints 2\n\nday 9\nhints 99\n"
+    expect second.process.stderr() == ""
   })
 }
 

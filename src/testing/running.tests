@@ -2,7 +2,7 @@
 import extra/tui
 import server/scenarios { HostProcess, becomes_true, start_command }
 import ./screens { has_all }
-import ./typing { ctrl_c, tuesday_order }
+import ./typing { ctrl_c, escape, tuesday_order }
 
 // `pane` is a terminal emulator, which has been sent the first `bytes_shown` of the game's output.
 pub type RunningGame { pub readonly process: HostProcess, pane: tui.Pane, bytes_shown: Size = 0 }
@@ -44,12 +44,13 @@ pub fn RunningGame.resize(edit self, columns: tui.Dimension, rows: tui.Dimension
 }
 
 // Every way of quitting that saves, with its exit code when the last save works and when it fails.
-pub table Exit | code: Int | failure_code: Int {
-  q            | 0         | 1
-  ctrl_c       | 130       | 130
-  sigint       | 130       | 130
-  sigterm      | 143       | 143
-  sighup       | 129       | 129
+pub table Exit  | code: Int | failure_code: Int {
+  q             | 0         | 1
+  ctrl_c        | 130       | 130
+  escape_ctrl_c | 130       | 130
+  sigint        | 130       | 130
+  sigterm       | 143       | 143
+  sighup        | 129       | 129
 }
 
 // Expects the exit code that goes with how the last save ends.
@@ -57,6 +58,7 @@ pub fn RunningGame.quit(self, exit: Exit = :q, save_fails: Bool = false) {
   match exit {
     :q => @process.type_text("q")
     :ctrl_c => @process.type_text(ctrl_c)
+    :escape_ctrl_c => @process.type_text(escape + ctrl_c)
     :sigint => @process.signal(:int)
     :sigterm => @process.signal(:term)
     :sighup => @process.signal(:hup)
