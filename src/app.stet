@@ -94,16 +94,6 @@ pub fn App.progress(self) -> Progress {
   Progress { open_day: @number, days }
 }
 
-// What was kept of each saved day when it was read, whatever the player has done there since.
-pub fn App.days_as_resumed(self) -> Map<DayNumber, Record> {
-  var days = copy @resumed_from
-  for number, saved in @resumed_from {
-    if @game_on(number) is some(game) { days[number] = Game.new(game.puzzle, saved).record() }
-  }
-
-  days
-}
-
 pub fn App.next_day(edit self) {
   claim @number == min(old @number + 1, Int.max_value())
   claim @keeps_progress_of(old self)

@@ -30,6 +30,13 @@ fn TypedDay.lines(self) -> List<Text> {
   lines
 }
 
+test "a dropped line has the words that were typed, and a kept one may be spelled any way" {
+  text = file_open_on(1) + "day 3\n  best\t01@8:15  2@15:00\r\nlast 01@8:30\nplan\nhints 99\n"
+  reading = Reading.of(text)
+  expect lines(reading, App.new(1, reading.progress.days))
+    == [Line { day: 3, words: "best 01@8:15 2@15:00", entry: :impossible_order }]
+}
+
 test "quitting lists the lines that were dropped, and only once" {
   on_machine(() => {
     monday = "day 1\nlast 1@10:00 2@15:30\nbest 1@10:00 2@15:15\nunaided\n"

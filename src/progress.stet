@@ -19,6 +19,22 @@ pub data Record {
 
 pub data Progress { open_day: DayNumber, days: Map<DayNumber, Record> = Map() }
 
+// What one of a day's lines says.
+pub type Entry =
+  | plan(List<Visit>)
+  | last(List<Visit>)
+  | best(List<Visit>)
+  | impossible_order  // one that no day could have, such as one with a visit after closing
+  | hints(Size)
+  | hinted
+  | unaided
+
+// One of a day's lines, with single spaces between its words.
+pub data Line { day: DayNumber, words: Text, entry: Entry }
+
+// The progress that a text has, and the lines that it came from.
+pub data Reading { progress: Progress, lines: List<Line> }
+
 // The text isn't a progress file, as this line shows.
 pub data Malformed { line_number: Int }
 
@@ -47,97 +63,83 @@ fn order_line(label: Str, order: [Visit]) -> Text {
 }
 
 // A line that's unknown or repeated is refused, since the next save would erase it.
-pub fn Progress.from_text(text: Str) -> Progress {
-  lines = text.lines()
-  if lines.first() != heading { fail Malformed { line_number: 1 } }
-  open_day = day_after("open", lines.get(1) else "") else fail Malformed { line_number: 2 }
+pub fn Reading.of(text: Str) -> Reading {
+  rows = text.lines()
+  if rows.first() != heading { fail Malformed { line_number: 1 } }
+  open_day = day_after("open", (rows.get(1) else "").words().list())
+    else fail Malformed { line_number: 2 }
 
-  var days = Map<DayNumber, Record>(), current: DayNumber? = none, labels = Set<Text>()
-  for at in 2..lines.size {
+  var days = Map<DayNumber, Record>(), lines = List<Line>()
+  var current: DayNumber? = none, labels = Set<Text>()
+  for at in 2..rows.size {
     malformed = Malformed { line_number: at + 1 }
-    words = lines[at].words().list()
+    words = rows[at].words().list()
     label = words.first() else continue
-    if day_after("day", lines[at]) is some(number) and not days.has(number) {
+    if day_after("day", words) is some(number) and not days.has(number) {
       days[number] = Record {}
       current = number
       labels.clear()
     } else {
-      number = current else fail malformed
+      day = current else fail malformed
       if not labels.add(label) { fail malformed }
-      days[number] = days[number].with_line(label, words[1..]) else fail malformed
+      entry = read_entry(label, words[1..]) catch Unreadable {} { fail malformed }
+      days[day].apply(entry)
+      lines.push(Line { day, words: words.join(" "), entry })
     }
   }
 
-  Progress { open_day, days }
+  Reading { progress: Progress { open_day, days }, lines }
 }
 
-// One of a day's lines, with single spaces between its words.
-pub data Line { day: DayNumber, words: Text }
-
-// The text's lines whose order or mark wasn't kept, in order of day. `kept` has each of its days.
-pub fn dropped_lines(text: Str, kept: Map<DayNumber, Record>) -> List<Line> {
-  var dropped = List<Line>(), current: DayNumber? = none
-  for line in text.lines() {
-    words = line.words().list()
-    label = words.first() else continue
-    if day_after("day", line) is some(number) {
-      current = number
-    } else if current is some(day) and kept[day].lacks(label, words[1..]) {
-      dropped.push(Line { day, words: words.join(" ") })
-    }
+pub fn Record.apply(edit self, entry: Entry) {
+  match entry {
+    :plan(order) => @plan = order
+    :last(order) => @last = order
+    :best(order) => @best = order
+    :impossible_order => {}
+    :hints(count) => @hints = count
+    :hinted => @has_cleared_hints = true
+    :unaided => @is_unaided = true
   }
-
-  dropped.sorted_by(line => line.day)
 }
 
-// Whether the line has an order or a mark that this record doesn't.
-fn Record.lacks(self, label: Str, values: [Str]) -> Bool {
-  kept: List<Visit>? = match label {
-    "plan" => @plan
-    "last" => @last
-    "best" => @best
-    "unaided" => return not @is_unaided
-    else => return false
-  }
-
-  kept is none or kept != read_order(values)
-}
-
-fn day_after(label: Str, line: Str) -> DayNumber? {
-  [first, number] = line.words().list() else return none
+fn day_after(label: Str, words: [Str]) -> DayNumber? {
+  [first, number] = words else return none
   if first == label { DayNumber.of(try number.to_int()) } else { none }
 }
 
-// Returns none if the line isn't one of a day's.
-fn Record.with_line(self, label: Str, values: [Str]) -> Record? {
-  is_order = values.all(is_visit)
+// The words don't have the form of a day's line.
+type Unreadable {}
+
+fn read_entry(label: Str, values: [Str]) -> Entry {
   match (label, values) {
-    ("plan", _) if is_order => Record { ..self, plan: read_order(values) else [] }
-    ("last", _) if is_order => Record { ..self, last: read_order(values) }
-    ("best", _) if is_order => Record { ..self, best: read_order(values) }
-    ("hints", [count]) => Record { ..self, hints: try Size.of(try count.to_int()) }
-    ("hinted", []) => Record { ..self, has_cleared_hints: true }
-    ("unaided", []) => Record { ..self, is_unaided: true }
-    else => none
+    ("plan", _) => :plan(read_order(values) else return :impossible_order)
+    ("last", _) => :last(read_order(values) else return :impossible_order)
+    ("best", _) => :best(read_order(values) else return :impossible_order)
+    ("hints", [count]) => :hints(read_count(count) else fail Unreadable {})
+    ("hinted", []) => :hinted
+    ("unaided", []) => :unaided
+    else => fail Unreadable {}
   }
 }
 
-// It has the form of 2@15:00, whether or not there's such a kiosk or time.
-fn is_visit(word: Str) -> Bool {
-  (kiosk, some(time)) = word.cut('@') else return false
-  (hour, some(minute)) = time.cut(':') else return false
-  [kiosk, hour, minute].all(digits => digits.parse_digits(10) is not none)
+fn read_count(word: Str) -> Size? { Size.of(try word.to_int()) }
+
+// Returns none if no day could have one of the visits.
+fn read_order(words: [Str]) -> List<Visit>? {
+  order = words.filter_map(read_visit)
+  if order.size == words.size { order } else { none }
 }
 
-// Returns none for an order that no day could have, such as one with a visit after closing.
-fn read_order(visits: [Str]) -> List<Visit>? {
-  var order = List<Visit>()
-  for visit in visits {
-    (number, time) = visit.cut('@')
-    kiosk = try Size.of((try number.to_int()) - 1)
-    slot = try slot_times.find((try time).pad_start("08:00".size, '0'))
-    order.push(Visit { kiosk, slot })
-  }
+// Fails unless it has the form of 2@15:00, and returns none if no day has that kiosk or time.
+fn read_visit(word: Str) -> Visit? {
+  (kiosk, some(time)) = word.cut('@') else fail Unreadable {}
+  (hour, some(minute)) = time.cut(':') else fail Unreadable {}
+  number = kiosk.parse_digits(10) else fail Unreadable {}
+  if [hour, minute].any(digits => digits.parse_digits(10) is none) { fail Unreadable {} }
 
-  order
+  Visit {
+    kiosk: try Size.of(number - 1),
+    slot: try slot_times.find(time.pad_start("08:00".size, '0')),
+  }
 }

@@ -16,6 +16,8 @@ const example = """
 
     """
 
+fn progress_in(text: Str) -> Progress { Reading.of(text).progress }
+
 fn example_progress() -> Progress {
   var days = Map<DayNumber, Record>()
   days[10] = Record { hints: 2 }
@@ -33,7 +35,7 @@ fn example_progress() -> Progress {
 // Players have files like this one, so later versions have to go on reading it.
 test "the text has each day that has any progress, in order" {
   var progress = example_progress()
-  expect Progress.from_text(example) == progress
+  expect progress_in(example) == progress
   progress.days[2] = Record {}
   expect progress.to_text() == example
 }
@@ -42,25 +44,25 @@ test "a day that has only cleared hints is kept" {
   var progress = example_progress()
   progress.days[11] = Record { has_cleared_hints: true }
   text = example + "\nday 11\nhinted\n"
-  expect progress.to_text() == text and Progress.from_text(text) == progress
+  expect progress.to_text() == text and progress_in(text) == progress
 }
 
 test "any progress reads back as it was written" (progress: Progress) {
   var expected = copy progress
   expected.days.retain((_, record) => record != Record {})
-  expect Progress.from_text(progress.to_text()) == expected
+  expect progress_in(progress.to_text()) == expected
 }
 
 test "an editor's spaces and line endings change nothing" {
   (plain, edited) = each(("\n", "\r\n"), ("\n\n", "\n \n\n"), ("plan ", "  plan\t "))
-  expect Progress.from_text(example.replace(plain, edited)) == example_progress()
+  expect progress_in(example.replace(plain, edited)) == example_progress()
 }
 
 test "an order with a visit that no day could have is dropped, and the rest stays" {
   visit = each("2@18:00", "2@07:30", "2@15:10", "0@15:00", "9223372036854775807@15:00")
   var expected = example_progress()
   expected.days[1].best = none
-  expect Progress.from_text(example.replace("2@15:00", visit)) == expected
+  expect progress_in(example.replace("2@15:00", visit)) == expected
 }
 
 test "anything else is refused, with the line that's at fault" {
@@ -82,17 +84,11 @@ test "anything else is refused, with the line that's at fault" {
     ("unaided", "unaided no", 9),
   ]
   (good, bad, line) = each(cases)
-  expect Progress.from_text(example.replace(good, bad)) fails Malformed { line_number: line }
+  expect progress_in(example.replace(good, bad)) fails Malformed { line_number: line }
 }
 
 test "a damaged file is refused, or else can be saved and read again" (at: u8, junk: Text) {
   cut = Int(at) % example.size
-  progress = Progress.from_text(example[..cut] + junk + example[cut + 1..]) catch _ { return }
-  expect Progress.from_text(progress.to_text()).to_text() == progress.to_text()
-}
-
-test "a dropped line has the words that were typed, and a kept one may be spelled any way" {
-  text = "{heading}\nopen 1\nday 3\n  best\t01@8:15  2@15:00\r\nlast 01@8:30\nplan\nhints 99\n"
-  expect dropped_lines(text, Progress.from_text(text).days)
-    == [Line { day: 3, words: "best 01@8:15 2@15:00" }]
+  progress = progress_in(example[..cut] + junk + example[cut + 1..]) catch _ { return }
+  expect progress_in(progress.to_text()).to_text() == progress.to_text()
 }

@@ -4,7 +4,7 @@ import file_details
 import io
 import settings
 import system
-import ./progress { Malformed, Progress }
+import ./progress { Malformed, Progress, Reading }
 
 // Why the game can't start with its file.
 pub type Unusable =
@@ -53,24 +53,21 @@ pub type SaveFile {
   path: Path,
   // The folder to make again if it's gone. A --save file has none, since its folder has to exist.
   own_folder: Path?,
-  // What it had when the game started, which is nothing if it was missing.
-  pub readonly first_text: Text = "",
   // What this game last read there, or wrote.
   known: List<u8>?,
   // What it has since failed to save. That may be in the file even so, as after a failed sync.
   tried: List<u8>? = none,
 }
 
-// The progress is none if there's no file yet.
-pub fn open(path: Path, own_folder: Path?) -> (SaveFile, Progress?) {
+// The reading is none if there's no file yet.
+pub fn open(path: Path, own_folder: Path?) -> (SaveFile, Reading?) {
   found = read(path) catch e { fail Unusable.failed("read it", e.reason) }
   contents = found else return (SaveFile { path, own_folder, known: none }, none)
-  first_text = contents.utf8_lossy()
-  progress = Progress.from_text(first_text) catch Malformed { line_number } {
+  reading = Reading.of(contents.utf8_lossy()) catch Malformed { line_number } {
     fail Unusable.not_progress(line_number)
   }
 
-  (SaveFile { path, own_folder, first_text, known: contents }, progress)
+  (SaveFile { path, own_folder, known: contents }, reading)
 }
 
 // Returns none if the file is missing.

@@ -1,7 +1,8 @@
 // One run of the game, from reading the player's progress to saving it for the last time.
 import ./app { App }
 import ./calendar { DayNumber }
-import ./progress { Line, Progress, Record }
+import ./dropped
+import ./progress { Line, Reading, Record }
 import ./save_file { SaveFile }
 
 // A day's progress changes only while it's open, so this is enough to notice any change. The
@@ -18,6 +19,9 @@ pub type Sitting {
   // The view quit for a Ctrl-C, and not for q.
   pub is_interrupted: Bool = false,
   file: SaveFile?,
+  // What the file had at the start, if there was one. It's frozen because each key copies a
+  // Sitting.
+  first_reading: Frozen<Reading>? = none,
   last_tried: Snapshot,
 }
 
@@ -29,17 +33,19 @@ pub fn Sitting.without_file(day: DayNumber?) -> Sitting {
 // Resumes from the file, or makes it. The caller has to hold its lock.
 pub fn Sitting.with_file(path: Path, own_folder: Path?, day: DayNumber?) -> Sitting {
   var (file, found) = save_file.open(path, own_folder)
-  saved = found else {
+  reading = found else {
     fresh = Sitting.without_file(day)
     file.create(fresh.app.progress())
     return Sitting { ..fresh, file }
   }
 
+  saved = reading.progress
   var app = App.new(day else saved.open_day, saved.days)
   app.is_reading_help = false
 
   // If --day has opened another day, that's the first change.
-  Sitting { last_tried: Snapshot { ..snapshot_of(app), open_day: saved.open_day }, app, file }
+  last_tried = Snapshot { ..snapshot_of(app), open_day: saved.open_day }
+  Sitting { app, file, first_reading: Frozen.of(reading), last_tried }
 }
 
 pub fn Sitting.save_any_change(edit self) {
@@ -61,6 +67,5 @@ pub fn Sitting.finish(edit self) {
 
 // The lines that the file had at the start, and that a save leaves out.
 pub fn Sitting.dropped_lines(self) -> List<Line> {
-  file = @file else return []
-  progress.dropped_lines(file.first_text, @app.days_as_resumed())
+  if @first_reading is some(reading) { dropped.lines(reading.value, @app) } else { [] }
 }
