@@ -9,7 +9,7 @@ import screen_io { ScreenIo }
 import terminal
 import extra/term_ui as ui
 import ./calendar { DayNumber }
-import ./save_file { Unusable }
+import ./save_file { Location }
 import ./sitting { Sitting }
 import ./view
 
@@ -87,16 +87,9 @@ fn why_not_saved(e: io.Error) -> LogLine {
   if e.reason is :changed { "{e.path}: the file was changed outside the game" } else { "{e}" }
 }
 
-fn play_with_file(path: Path, own_folder: Path?, day: DayNumber?) -> u8 {
-  _lock = save_file.lock(path) catch e { return refuse_file(path, e) }
-  play(Sitting.with_file(path, own_folder, day) catch e { return refuse_file(path, e) })
-}
-
 fn refuse_terminal(reason: LogLine) -> u8 {
   io.report(1, "cash-runner: can't use the terminal: {reason}")
 }
-
-fn refuse_file(path: Path, reason: Unusable) -> u8 { io.report(1, "cash-runner: {path}: {reason}") }
 
 pub fn main() -> u8 {
   options = cli.read<Options>("cash-runner") catch e { return cli.report(e) }
@@ -107,10 +100,15 @@ pub fn main() -> u8 {
   }
 
   if options.no_save { return play(Sitting.without_file(options.day)) }
-  if options.save is some(file) { return play_with_file(file.path(), none, options.day) }
 
-  folder = save_file.default_folder() catch e { return io.report(1, "cash-runner: {e}") }
-  path: Path = "{folder}/progress"
-  save_file.make_folder(folder) catch e { return refuse_file(path, e) }
-  play_with_file(path, folder, options.day)
+  location = match options.save {
+    some(file) => Location.named(file.path())
+    none => Location.default() catch e { return io.report(1, "cash-runner: {e}") }
+  }
+
+  (sitting, _lock) = Sitting.with_file(location, options.day) catch e {
+    return io.report(1, "cash-runner: {location.path}: {e}")
+  }
+
+  play(sitting)
 }

@@ -22,10 +22,18 @@ pub Unusable is Shown {
   }
 }
 
-pub fn default_folder() -> Path {
-  full_path(settings.path("XDG_STATE_HOME/cash-runner"))
+// Where the file is. The game makes its `own_folder` whenever that's missing. A --save file has
+// none, since its folder has to exist.
+pub type Location { pub readonly path: Path, own_folder: Path? }
+
+pub fn Location.named(path: Path) -> Location { Location { path, own_folder: none } }
+
+pub fn Location.default() -> Location {
+  folder = full_path(settings.path("XDG_STATE_HOME/cash-runner"))
     else full_path(settings.path("HOME/.local/state/cash-runner"))
     else fail settings.invalid("HOME", "it isn't set to a full path, so use --save or --no-save")
+
+  Location { path: "{folder}/progress", own_folder: folder }
 }
 
 // A relative path would give each folder that the game starts in its own progress.
@@ -33,41 +41,51 @@ fn full_path(path: Path?) -> Path? {
   if (try path).display().starts_with("/") { path } else { none }
 }
 
-pub fn make_folder(folder: Path) {
-  io.make_folders(folder) catch e { fail Unusable.failed("make its folder", e.reason) }
-}
-
-// Keeps other games out until the result is dropped. The lock is on a file beside this one, since
-// each save puts a new file at this name.
-pub fn lock(path: Path) -> io.Lock {
-  // Some other file, named by mistake, shouldn't be left with a lock beside it.
-  _ = open(path, none)
-
-  // A link shares the lock of the file that it leads to.
-  io.lock("{file_details.resolve_link(path)}.lock", 0s) catch e {
-    fail if e.reason is :busy { Unusable.in_use } else { :failed("make its lock file", e.reason) }
-  }
+fn Location.make_own_folder(self) {
+  folder = @own_folder else return
+  io.make_folders(folder) catch e { fail io.error(@path, e.reason) }
 }
 
 pub type SaveFile {
-  path: Path,
-  // The folder to make again if it's gone. A --save file has none, since its folder has to exist.
-  own_folder: Path?,
+  location: Location,
   // What this game last read there, or wrote.
   known: List<u8>?,
   // What it has since failed to save. That may be in the file even so, as after a failed sync.
   tried: List<u8>? = none,
 }
 
-// The reading is none if there's no file yet.
-pub fn open(path: Path, own_folder: Path?) -> (SaveFile, Reading?) {
-  found = read(path) catch e { fail Unusable.failed("read it", e.reason) }
-  contents = found else return (SaveFile { path, own_folder, known: none }, none)
-  reading = Reading.of(contents.utf8_lossy()) catch Malformed { line_number } {
+// Other games are kept out until the lock is dropped. The reading is none if there's no file yet.
+pub fn open(location: Location) -> (SaveFile, Reading?, io.Lock) {
+  location.make_own_folder() catch e { fail Unusable.failed("make its folder", e.reason) }
+
+  // This comes first so that some other file, named by mistake, isn't left with a lock beside it.
+  before_lock = read_at_start(location.path)
+  var reading = reading_of(before_lock)
+  lock = lock_beside(location.path)
+
+  // Another game may have saved and quit in between.
+  known = read_at_start(location.path)
+  if known != before_lock { reading = reading_of(known) }
+
+  (SaveFile { location, known }, reading, lock)
+}
+
+fn read_at_start(path: Path) -> List<u8>? {
+  read(path) catch e { fail Unusable.failed("read it", e.reason) }
+}
+
+fn reading_of(contents: List<u8>?) -> Reading? {
+  Reading.of((try contents).utf8_lossy()) catch Malformed { line_number } {
     fail Unusable.not_progress(line_number)
   }
+}
 
-  (SaveFile { path, own_folder, known: contents }, reading)
+// The file itself can't be locked, since each save puts a new file at its name. A link shares the
+// lock of the file that it leads to.
+fn lock_beside(path: Path) -> io.Lock {
+  io.lock("{file_details.resolve_link(path)}.lock", 0s) catch e {
+    fail if e.reason is :busy { Unusable.in_use } else { :failed("make its lock file", e.reason) }
+  }
 }
 
 // Returns none if the file is missing.
@@ -76,7 +94,7 @@ fn read(path: Path) -> List<u8>? {
 }
 
 // A folder or a pipe in its place doesn't count.
-pub fn SaveFile.exists(self) -> Bool { io.stat(@path)?.kind == :file }
+pub fn SaveFile.exists(self) -> Bool { io.stat(@location.path)?.kind == :file }
 
 pub fn SaveFile.create(edit self, progress: Progress) {
   @save(progress) catch e { fail Unusable.failed("make it", e.reason) }
@@ -97,16 +115,16 @@ pub fn SaveFile.save(edit self, progress: Progress) {
       or contents == progress.to_text().into_bytes()
   }
 
-  found = read(@path)
+  found = read(@location.path)
   if found is not none {
-    if found != @known and found != @tried { fail io.error(@path, :changed) }
+    if found != @known and found != @tried { fail io.error(@location.path, :changed) }
     @known = found
-  } else if @own_folder is some(folder) {
-    io.make_folders(folder) catch e { fail io.error(@path, e.reason) }
+  } else {
+    @location.make_own_folder()
   }
 
   contents = progress.to_text().into_bytes()
   @tried = contents
-  file_changes.Snapshot { bytes: found }.replace_if_unchanged(@path, contents)
+  file_changes.Snapshot { bytes: found }.replace_if_unchanged(@location.path, contents)
   (@known, @tried) = (contents, none)
 }

@@ -1,8 +1,10 @@
 // Which files a game can start with, and that it keeps other games out.
+import sim
 import server/scenarios { read_file, start_command, write_file }
 import ./testing/machine { change_disk, file, file_open_on, file_with_visit, on_machine }
 import ./testing/running { start }
 import ./testing/screens { has_all, help_text }
+import ./testing/typing { right }
 
 with scenarios
 
@@ -68,6 +70,29 @@ test "of games that start together, just one gets the file" {
     expect read_file(file) == file_open_on(7 * winner + 1)
     games[winner].type_text("q")
     expect games[winner].wait_for_exit(1s) == 0
+  })
+}
+
+test "what another game saves just before this one takes the lock is what's resumed" {
+  on_machine(() => {
+    write_file(file, file_with_visit(1))
+    operation = each(1..=30)
+    (started, was_saved) = sim.pause_at_file_operation(
+      operation,
+      1m,
+      () => start(),
+      _ => {
+        is_unlocked = read_file("{file}.lock") is none
+        if is_unlocked { write_file(file, file_with_visit(4)) }
+        is_unlocked
+      },
+    )
+
+    if operation == 30 { expect was_saved is none }  // So no operation was left out.
+
+    var game = started
+    expect not game.press(right).contains("Not saved")
+    expect scenarios.read_file_bytes(file) == file_with_visit(if was_saved == true { 5 } else { 2 })
   })
 }
 

@@ -1,9 +1,10 @@
 // One run of the game, from reading the player's progress to saving it for the last time.
+import io
 import ./app { App }
 import ./calendar { DayNumber }
 import ./dropped
 import ./progress { Line, Reading, Record }
-import ./save_file { SaveFile }
+import ./save_file { Location, SaveFile }
 
 // A day's progress changes only while it's open, so this is enough to notice any change. The
 // record has a playback's score from the start, but the player sees `best` change at closing.
@@ -30,13 +31,13 @@ pub fn Sitting.without_file(day: DayNumber?) -> Sitting {
   Sitting { last_tried: snapshot_of(app), app, file: none }
 }
 
-// Resumes from the file, or makes it. The caller has to hold its lock.
-pub fn Sitting.with_file(path: Path, own_folder: Path?, day: DayNumber?) -> Sitting {
-  var (file, found) = save_file.open(path, own_folder)
+// Resumes from the file, or makes it. Other games are kept out until the lock is dropped.
+pub fn Sitting.with_file(location: Location, day: DayNumber?) -> (Sitting, io.Lock) {
+  var (file, found, lock) = save_file.open(location)
   reading = found else {
     fresh = Sitting.without_file(day)
     file.create(fresh.app.progress())
-    return Sitting { ..fresh, file }
+    return (Sitting { ..fresh, file }, lock)
   }
 
   saved = reading.progress
@@ -45,7 +46,7 @@ pub fn Sitting.with_file(path: Path, own_folder: Path?, day: DayNumber?) -> Sitt
 
   // If --day has opened another day, that's the first change.
   last_tried = Snapshot { ..snapshot_of(app), open_day: saved.open_day }
-  Sitting { app, file, first_reading: Frozen.of(reading), last_tried }
+  (Sitting { app, file, first_reading: Frozen.of(reading), last_tried }, lock)
 }
 
 pub fn Sitting.save_any_change(edit self) {
