@@ -36,36 +36,43 @@ Options is cli.Cli { day as "--day N", save as "--save FILE" }
 // How long the program has to finish after a signal such as SIGTERM.
 const time_to_stop = 5s
 
+// What `ui.run` keeps from key to key. It reports any `ui.quit` as `:quit`, so the view leaves the
+// real `ending` here if that's another.
+type ViewState { sitting: Sitting, ending: ui.Ending? = none }
+
+fn show(edit state: ViewState) {
+  // This is how Ctrl-C arrives just after an Esc, and `ui.run` wouldn't stop for it. It has to come
+  // before the screens, which would take it for Esc alone.
+  if ui.is_pressed(:char('c'), mods: :ctrl_alt) {
+    state.ending = :interrupted
+    ui.quit()
+  }
+
+  // The view draws before it handles a key, and then runs again, so whatever it draws has been
+  // through here.
+  state.sitting.save_any_change()
+  view.show(edit state.sitting.app)
+}
+
 // Takes over the terminal, runs the view until it ends, and then puts the terminal back.
-fn run_on_screen(edit sitting: Sitting) -> ui.Ending {
+fn run_on_screen(take sitting: Sitting) -> (Sitting, ui.Ending) {
+  var state = ViewState { sitting }
   (ending, received) = terminal.full_screen(time_to_stop, screen => with ScreenIo = screen.io() {
     // Without the mouse, the terminal's own text selection still works.
     ui.run(
-      edit sitting,
+      edit state,
       ui.Options { uses_mouse: false },
-      (edit draft, edit provider) => with ui.View = edit provider {
-        // This is how Ctrl-C arrives just after an Esc, and `run` wouldn't stop for it.
-        if ui.is_pressed(:char('c'), mods: :ctrl_alt) {
-          draft.is_interrupted = true
-          ui.quit()
-        }
-
-        // The view draws before it handles a key, and then runs again, so whatever it draws has
-        // been through here.
-        draft.save_any_change()
-        view.show(edit draft.app)
-      },
+      (edit draft, edit provider) => with ui.View = edit provider { show(edit draft) },
     )
   })
 
   // If a signal stopped the program, it exits by that signal once main has returned.
   if received is some(signal) { Signals.exit_with_signal(signal) }
-  if sitting.is_interrupted { :interrupted } else { ending }
+  (state.sitting, state.ending else ending)
 }
 
 fn play(take start: Sitting) -> u8 {
-  var sitting = start
-  ending = run_on_screen(edit sitting) catch e { return refuse_terminal("{e}") }
+  var (sitting, ending) = run_on_screen(start) catch e { return refuse_terminal("{e}") }
   var code: u8 = match ending {
     :quit => 0
     :interrupted => 130  // as a shell reports Ctrl-C

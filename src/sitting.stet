@@ -8,27 +8,25 @@ import ./save_file { Location, SaveFile }
 
 // A day's progress changes only while it's open, so this is enough to notice any change. The
 // record has a playback's score from the start, but the player sees `best` change at closing.
-data Snapshot { open_day: DayNumber, record: Record, best: Size? }
+data OpenDay { number: DayNumber, record: Record, best: Size? }
 
-fn snapshot_of(app: App) -> Snapshot {
-  Snapshot { open_day: app.number, record: app.game.record(), best: app.game.best?.score }
+fn open_day_of(app: App) -> OpenDay {
+  OpenDay { number: app.number, record: app.game.record(), best: app.game.best?.score }
 }
 
 // There's no `file` with --no-save. `last_tried` is from the latest save, even one that failed.
 pub type Sitting {
   pub app: App,
-  // The view quit for a Ctrl-C, and not for q.
-  pub is_interrupted: Bool = false,
   file: SaveFile?,
   // What the file had at the start, if there was one. It's frozen because each key copies a
   // Sitting.
   first_reading: Frozen<Reading>? = none,
-  last_tried: Snapshot,
+  last_tried: OpenDay,
 }
 
 pub fn Sitting.without_file(day: DayNumber?) -> Sitting {
   app = App.new(day else 1)
-  Sitting { last_tried: snapshot_of(app), app, file: none }
+  Sitting { last_tried: open_day_of(app), app, file: none }
 }
 
 // Resumes from the file, or makes it. Other games are kept out until the lock is dropped.
@@ -45,13 +43,13 @@ pub fn Sitting.with_file(location: Location, day: DayNumber?) -> (Sitting, io.Lo
   app.is_reading_help = false
 
   // If --day has opened another day, that's the first change.
-  last_tried = Snapshot { ..snapshot_of(app), open_day: saved.open_day }
+  last_tried = OpenDay { ..open_day_of(app), number: saved.open_day }
   (Sitting { app, file, first_reading: Frozen.of(reading), last_tried }, lock)
 }
 
 pub fn Sitting.save_any_change(edit self) {
   edit file = @file else return
-  now = snapshot_of(@app)
+  now = open_day_of(@app)
   if now == @last_tried { return }
   @last_tried = now
   @app.is_saved = true
@@ -61,7 +59,7 @@ pub fn Sitting.save_any_change(edit self) {
 // Tries once more if anything isn't in the file or the file is gone, and fails if that's still so.
 pub fn Sitting.finish(edit self) {
   edit file = @file else return
-  if not @app.is_saved or snapshot_of(@app) != @last_tried or not file.exists() {
+  if not @app.is_saved or open_day_of(@app) != @last_tried or not file.exists() {
     file.save(@app.progress())
   }
 }
