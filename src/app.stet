@@ -1,16 +1,18 @@
-// Which day is being played, and the progress on the others.
+// Which screen is showing, which day is being played, and the progress on the others.
 import ./calendar { DayNumber, days_per_week, monday_of }
 import ./game { Game }
 import ./progress { Progress, Record }
 
+// `day` is the open day, being planned or played back. Its playback is part of its game and not of
+// the screen, since it's what gets scored, and it waits there while the help is showing.
+pub type Screen = day | help | week(selected: DayNumber)
+
 pub type App {
+  pub readonly screen: Screen = :day,
   pub readonly number: DayNumber,
   pub game: Game,
-  pub is_reading_help: Bool = true,
   // This is false from a failed save until one works.
   pub is_saved: Bool = true,
-  // The day that's selected, while a week is on the screen.
-  pub readonly selected_day: DayNumber? = none,
   other_days: Map<DayNumber, Game> = Map(),
   // The days as they were at the start. Each is read only when its game is first needed.
   resumed_from: Map<DayNumber, Record>,
@@ -108,9 +110,13 @@ pub fn App.previous_day(edit self) {
   if @number > 1 { @go_to(@number - 1) }
 }
 
+pub fn App.open_help(edit self) { @screen = :help }
+
+pub fn App.close_help(edit self) { @screen = :day }
+
 // Shows the week that has this day in it.
 pub fn App.select_day(edit self, selected: DayNumber) {
-  claim @selected_day == selected and @number == old @number and @game.playback is none
+  claim @screen == :week(selected) and @number == old @number and @game.playback is none
   claim @keeps_progress_of(old self)
   claim if (old self).has_own_puzzles() { @has_own_puzzles() }
   claim @adds_only_saved_days_to(old self)
@@ -130,13 +136,13 @@ pub fn App.select_day(edit self, selected: DayNumber) {
     if @game_on(number) is none { @other_days[number] = new_game(number, @resumed_from) }
   }
 
-  @selected_day = selected
+  @screen = :week(selected)
 }
 
 pub fn App.leave_week(edit self, opened: DayNumber) {
-  claim @selected_day is none and @number == opened and @keeps_progress_of(old self)
+  claim @screen is :day and @number == opened and @keeps_progress_of(old self)
 
-  @selected_day = none
+  @screen = :day
   if opened != @number { @go_to(opened) }
 }
 

@@ -1,6 +1,7 @@
 // The page that explains the game.
 import extra/term_ui as ui
-import extra/tui { Run, Style }
+import extra/tui { Key, Run, Style }
+import ./app { App }
 import ./styles
 import ./widgets
 
@@ -19,7 +20,9 @@ const example: List<(Text, Text, Style, Text)> = [
   ("   her cash", " 15  × 10  7", styles.cash, "At ×, she has too little credit left."),
 ]
 
-pub fn show() {
+const closing_keys: List<Key> = [:enter, :char(' '), :char('?')]
+
+pub fn show(edit app: App) {
   ui.column(padding: (1, 1), () => ui.text(rules))
   for (label, cells, style, remark) in example {
     ui.styled_text([
@@ -39,4 +42,10 @@ pub fn show() {
   ui.label(" Press r to start the day afresh. You keep your best order and your stars.")
   ui.spacer()
   widgets.key_row([("Enter", "go to the puzzle"), ("q", "quit")])
+
+  for key in closing_keys {
+    if ui.is_pressed(key) { app.close_help() }
+  }
+
+  if widgets.is_escape_pressed() { app.close_help() }
 }

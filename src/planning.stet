@@ -67,15 +67,26 @@ pub fn show(edit game: Game) {
     ("q", "quit"),
   ])
 
-  if ui.is_pressed(:char('r')) { return game.start_afresh() }
+  // Each pass of the view has one key at most, and the proof of the claim above needs to see that.
+  if ui.is_pressed(:char('r')) {
+    game.start_afresh()
+  } else if pressed_edit() is some(change) {
+    game.edit_plan(change)
+  } else if ui.is_pressed(:char('b')) {
+    game.recall_best()
+  } else if ui.is_pressed(:enter) {
+    game.start_day()
+  } else if ui.is_pressed(:char('h')) {
+    game.ask_for_hint()
+  }
+}
+
+fn pressed_edit() -> Edit? {
   for (key, change) in edit_keys {
-    if ui.is_pressed(key) { game.edit_plan(change) }
+    if ui.is_pressed(key) { return change }
   }
 
-  if ui.is_pressed(:tab, mods: :shift) { game.edit_plan(:select_previous) }
-  if ui.is_pressed(:char('b')) { game.recall_best() }
-  if ui.is_pressed(:enter) { game.start_day() }
-  if ui.is_pressed(:char('h')) { game.ask_for_hint() }
+  if ui.is_pressed(:tab, mods: :shift) { :select_previous } else { none }
 }
 
 fn advice(game: Game) {

@@ -24,8 +24,10 @@ pub type Sitting {
   last_tried: OpenDay,
 }
 
+// With no file to resume from, the player may be new, so this begins with the help.
 pub fn Sitting.without_file(day: DayNumber?) -> Sitting {
-  app = App.new(day else 1)
+  var app = App.new(day else 1)
+  app.open_help()
   Sitting { last_tried: open_day_of(app), app, file: none }
 }
 
@@ -39,8 +41,7 @@ pub fn Sitting.with_file(location: Location, day: DayNumber?) -> (Sitting, io.Lo
   }
 
   saved = reading.progress
-  var app = App.new(day else saved.open_day, saved.days)
-  app.is_reading_help = false
+  app = App.new(day else saved.open_day, saved.days)
 
   // If --day has opened another day, that's the first change.
   last_tried = OpenDay { ..open_day_of(app), number: saved.open_day }

@@ -86,7 +86,6 @@ test "after any keys, resuming shows what leaving the playback would" {
   for _ in 0..10 {
     for _ in 0..25 { _ = player.press_one_of_the_keys(rng.below(1 << 20)) }
     var resumed = Player.on_day(1, saved: player.app.progress().days)
-    player.app.is_reading_help = false
     player.app.leave_week(1)
     player.app.game.leave_playback()
     expect resumed.app.progress() == player.app.progress()

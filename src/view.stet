@@ -1,6 +1,6 @@
-// What the screen shows, and what each key does.
+// Chooses the screen, and has the title bar and the keys that several screens share.
 import extra/term_ui as ui
-import extra/tui { Key, Run }
+import extra/tui { Run }
 import ./app { App }
 import ./board
 import ./calendar
@@ -15,7 +15,6 @@ const screen_rows = 24
 const game_name = " The Cash Runner  "
 const not_saved = Run { text: " Not saved  ", style: styles.turned_away }
 const scores_width = " ★★★ Best 99  Target 99 ".char_count()
-const closing_keys: List<Key> = [:enter, :char(' '), :char('?')]
 
 // This runs again after every key or timer, so the state changes only inside a handler.
 pub fn show(edit app: App) {
@@ -41,28 +40,25 @@ fn game_screen(edit app: App) {
   claim if (old app).has_own_puzzles() { app.has_own_puzzles() }
   claim app.keeps_scores_of(old app)
 
-  if app.selected_day is some(selected) {
-    ui.styled_text([banner(app), Run { text: week.heading(app, selected) }])
-    return week.show(edit app, selected)
-  }
+  match app.screen {
+    :day => {
+      title_bar(app)
+      match app.game.playback {
+        some(playback) => watching.show(edit app.game, playback)
+        none => planning.show(edit app.game)
+      }
 
-  title_bar(app)
-  if app.is_reading_help {
-    help.show()
-    for key in closing_keys {
-      if ui.is_pressed(key) { app.is_reading_help = false }
+      navigate(edit app)
     }
-
-    if widgets.is_escape_pressed() { app.is_reading_help = false }
-    return
+    :help => {
+      title_bar(app)
+      help.show(edit app)
+    }
+    :week(selected) => {
+      ui.styled_text([banner(app), Run { text: week.heading(app, selected) }])
+      week.show(edit app, selected)
+    }
   }
-
-  match app.game.playback {
-    some(playback) => watching.show(edit app.game, playback)
-    none => planning.show(edit app.game)
-  }
-
-  navigate(edit app)
 }
 
 // These keys work both while planning and during a playback.
@@ -73,7 +69,7 @@ fn navigate(edit app: App) {
   if ui.is_pressed(:char('n')) { app.next_day() }
   if ui.is_pressed(:char('p')) { app.previous_day() }
   if ui.is_pressed(:char('w')) { app.select_day(app.number) }
-  if ui.is_pressed(:char('?')) { app.is_reading_help = true }
+  if ui.is_pressed(:char('?')) { app.open_help() }
 }
 
 // Every screen begins with the game's name, or with a warning in its place.

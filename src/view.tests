@@ -141,7 +141,7 @@ test "on no day of the week do random keys spoil the screen" {
     expect not screen.contains("…") and screen.lines()[23].contains("q quit")
 
     game = player.app.game
-    if not player.app.is_reading_help and player.app.selected_day is none {
+    if player.app.screen is :day {
       events = game.last_run[..game.playback?.shown else game.last_run.size]
       hints = if game.playback is none { game.hints() } else { [] }
       check_board(screen, game.puzzle.town, events)

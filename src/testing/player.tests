@@ -11,15 +11,12 @@ import ./typing { play, right }
 
 pub data Player { app: App, session: ui.Session }
 
-// This player has already read the help.
 pub fn Player.on_day(
   number: DayNumber,
   size: (Int, Int) = (80, 24),
   saved: Map<DayNumber, Record> = Map(),
 ) -> Player {
-  var app = App.new(number, saved)
-  app.is_reading_help = false
-  Player { app, session: ui.Session.new(size) }
+  Player { app: App.new(number, saved), session: ui.Session.new(size) }
 }
 
 // The small town takes the place of day 1, under that day's title. The other days are the real
