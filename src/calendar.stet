@@ -69,8 +69,8 @@ pub fn puzzle_for(number: DayNumber) -> Puzzle uses nothing {
     if draft.target - draft.idle_score > best.target - best.idle_score { best = draft }
   }
 
-  // This is rare. Refusing such drafts any sooner would change the draws, and so the puzzles, of
-  // days on which they weren't the best.
+  // This is rare. Refusing such drafts any sooner would change the random numbers, and so the
+  // puzzles, of days on which they weren't the best.
   while not carries_cash_between_kiosks(best.town, best.solution) {
     best = next_draft(weekday_of(number), edit rng)
   }
@@ -78,13 +78,13 @@ pub fn puzzle_for(number: DayNumber) -> Puzzle uses nothing {
   best
 }
 
-// Draws towns until one has a solution that delivers some cash.
+// Invents towns until one has a solution that delivers some cash.
 fn next_draft(weekday: Weekday, edit rng: Rng) -> Puzzle {
   claim customer_count(result.town) - result.target <= weekday.unlucky
 
   loop {
     var kiosks = List<Kiosk>()
-    for keeper in keepers(weekday) { kiosks.push(draw_kiosk(keeper, edit rng)) }
+    for keeper in keepers(weekday) { kiosks.push(invent_kiosk(keeper, edit rng)) }
 
     var setting = Town { kiosks, bag_limit: weekday.bag_limit, max_visits: weekday.max_visits }
     order = search.good_order(setting)
@@ -142,17 +142,17 @@ fn remove_unserved(edit setting: Town, order: [Visit], kept: Size, edit rng: Rng
   }
 }
 
-fn draw_kiosk(keeper: Keeper, edit rng: Rng) -> Kiosk {
+fn invent_kiosk(keeper: Keeper, edit rng: Rng) -> Kiosk {
   var customers: [Request?; slot_count] = [none; slot_count]
   for slot in 0..slot_count {
-    customers[slot] = draw_customer(keeper.rhythm[slot], edit rng)
+    customers[slot] = invent_customer(keeper.rhythm[slot], edit rng)
   }
 
   till = Till.new(till_total / 2 + rng.between(-2, 2), till_total)
   Kiosk { name: keeper.title, place: keeper.place, till, customers }
 }
 
-fn draw_customer(mark: u8, edit rng: Rng) -> Request? {
+fn invent_customer(mark: u8, edit rng: Rng) -> Request? {
   is_quiet = mark == '.'
   if not rng.chance(if is_quiet { quiet_chance } else { rush_chance }) { return none }
   amount = if is_quiet { rng.between(1, 2) } else { rng.between(2, 4) }

@@ -2,7 +2,7 @@
 part proofs/game
 
 import ./day { Event, is_in_order, play, served_count }
-import ./plan { Edit, Plan, Refusal }
+import ./plan { Edit, EditRefusal, Plan }
 import ./playback { Playback }
 import ./progress { Record }
 import ./puzzle { Puzzle, max_stars }
@@ -10,10 +10,20 @@ import ./town { Town, Visit }
 
 pub data Best { order: List<Visit>, score: Size }
 
+// Why a key did nothing while the player was planning.
+pub type Refusal = bad_edit(EditRefusal) | nothing_scored
+
+pub fn Refusal.message(self) -> Text {
+  match self {
+    :bad_edit(reason) => reason.message
+    :nothing_scored => "There's no best order yet. Press Enter to play the day."
+  }
+}
+
 pub type Game {
   pub readonly puzzle: Puzzle,
   pub readonly plan: Plan = Plan.empty(),
-  // Why the last edit was refused, if it was.
+  // Why the last edit, or the last request for the best order, was refused, if it was.
   pub readonly refusal: Refusal? = none,
   // The order that was last played, and how that day went. At first it's a day with no visits.
   pub readonly last_order: List<Visit>? = none,
@@ -107,6 +117,12 @@ pub spec fn Game.keeps_progress_of(self, earlier: Game) -> Bool {
     and @hints() == earlier.hints()
 }
 
+// The plan has been scored once more, and gained the mark just if it reached the target unhinted.
+spec fn Game.has_scored_plan_since(self, earlier: Game) -> Bool {
+  @scored == earlier.scored + [@plan]
+    and @is_unaided == (earlier.is_unaided or (@score() >= @puzzle.target and not @was_hinted()))
+}
+
 // Takes up a day where it was saved, without the orders that the runner couldn't walk.
 pub fn Game.new(puzzle: Puzzle, saved: Record = Record {}) -> Game {
   claim result.puzzle == puzzle and result.playback is none
@@ -190,7 +206,7 @@ pub fn Game.edit_plan(edit self, change: Edit) {
 
   @refusal = none
   @plan = @plan.edited(@puzzle.town, change) catch reason {
-    @refusal = reason
+    @refusal = :bad_edit(reason)
     return
   }
 }
@@ -229,7 +245,7 @@ pub fn Game.start_afresh(edit self) {
   @last_run = play(@puzzle.town, [])
 }
 
-pub fn Game.start_day(edit self) {
+pub fn Game.start_playback(edit self) {
   // The player's order is played just as the target's was.
   claim @last_run == play(@puzzle.town, @plan.order) and @plan == old @plan
 
@@ -242,33 +258,42 @@ pub fn Game.start_day(edit self) {
   @playback = Playback {}
 }
 
-// Moves the playback, or leaves it. The score isn't recorded until it's on the screen, which it
-// also is once the player has gone back to planning.
-pub fn Game.set_playback(edit self, next: Playback?) {
-  proved require @playback is not none
-  proved require if next is some(playback) { playback.fits(@last_run) }
+// The score isn't recorded until it's on the screen, which is at closing or back at the plan.
+pub fn Game.move_playback(edit self, next: Playback) {
+  proved require @playback is not none, next.fits(@last_run)
   claim @playback == next and @plan == old @plan and @hints() == (old self).hints()
-  claim if next is some(playback) and not playback.is_over(@last_run) {
-    @scored == old @scored and @is_unaided == old @is_unaided
+  claim if next.is_over(@last_run) {
+    @has_scored_plan_since(old self)
   } else {
-    @scored == old @scored + [@plan]
-      and @is_unaided == (old @is_unaided or (@score() >= @puzzle.target and not @was_hinted()))
+    @scored == old @scored and @is_unaided == old @is_unaided
   }
 
-  can_earn_mark = not @was_hinted()
+  if next.is_over(@last_run) { @score_and_award_mark() }
   @playback = next
-  if next is some(playback) and not playback.is_over(@last_run) { return }
-  score = served_count(@last_run)
+}
+
+// A playback is scored even if it's left before closing.
+pub fn Game.leave_playback(edit self) {
+  claim @playback is none and @plan == old @plan and @hints() == (old self).hints()
+  claim if old @playback is none {
+    @scored == old @scored
+  } else {
+    @has_scored_plan_since(old self)
+  }
+
+  if @playback is none { return }
+  @score_and_award_mark()
+  @playback = none
+}
+
+fn Game.score_and_award_mark(edit self) {
+  proved require @playback is not none
+
+  can_earn_mark = not @was_hinted()
+  score = @score()
   @best = best_after(@best, @plan.order, score)
   if score >= @puzzle.target and can_earn_mark { @is_unaided = true }
   @scored = proof_only(@scored + [@plan])
-}
-
-pub fn Game.leave_playback(edit self) {
-  claim @playback is none and @plan == old @plan and @hints() == (old self).hints()
-  claim @scored == if old @playback is none { old @scored } else { old @scored + [@plan] }
-
-  if @playback is not none { @set_playback(none) }
 }
 
 // The stars for the best score, or none if there isn't one yet.

@@ -44,7 +44,7 @@ test "a record can't give more hints than there are, or a best score below the l
 
 test "a playback is recorded with the score and the mark that leaving it would give" {
   var game = small_game(Record { plan: serves_four })
-  game.start_day()
+  game.start_playback()
   expect game.best is none
   expect game.record()
     == Record { plan: serves_four, last: serves_four, best: serves_four, is_unaided: true }
@@ -52,7 +52,7 @@ test "a playback is recorded with the score and the mark that leaving it would g
 
 test "hints that were cleared still rule out the mark" {
   var game = small_game(Record { plan: serves_four, has_cleared_hints: true })
-  game.start_day()
+  game.start_playback()
   game.leave_playback()
   expect game.hints().is_empty() and game.stars() == 3 and not game.is_unaided
   expect game.record().has_cleared_hints

@@ -17,14 +17,13 @@ pub type Edit =
   | select_previous
   | select_next
 
-pub table Refusal  | message: Str {
-  no_visits_left   | "There are no visits left today. Move one, or remove it with x."
-  no_such_kiosk    | "There's no such kiosk."
-  nothing_selected | "There are no visits yet. Press a kiosk's number to add one."
-  nothing_to_swap  | "There's no visit on that side to swap with."
-  before_opening   | "The runner can't get there any sooner."
-  after_closing    | "The runner couldn't finish before closing time."
-  nothing_scored   | "There's no best order yet. Press Enter to play the day."
+pub table EditRefusal | message: Str {
+  no_visits_left      | "There are no visits left today. Move one, or remove it with x."
+  no_such_kiosk       | "There's no such kiosk."
+  nothing_selected    | "There are no visits yet. Press a kiosk's number to add one."
+  nothing_to_swap     | "There's no visit on that side to swap with."
+  before_opening      | "The runner can't get there any sooner."
+  after_closing       | "The runner couldn't finish before closing time."
 }
 
 // Edits act on the `selected` visit. It's 0 if there are none.
@@ -77,11 +76,11 @@ pub fn Plan.edited(self, town: Town, change: Edit) -> Plan {
   }
 
   var wishes = @order.map(visit => Wish { kiosk: visit.kiosk, slot: visit.slot }), at = @selected
-  if wishes.is_empty() and change is not :add(_) { fail Refusal.nothing_selected }
+  if wishes.is_empty() and change is not :add(_) { fail EditRefusal.nothing_selected }
   match change {
     :add(kiosk) => {
-      if kiosk >= town.kiosks.size { fail Refusal.no_such_kiosk }
-      if wishes.size >= town.max_visits { fail Refusal.no_visits_left }
+      if kiosk >= town.kiosks.size { fail EditRefusal.no_such_kiosk }
+      if wishes.size >= town.max_visits { fail EditRefusal.no_visits_left }
       if not wishes.is_empty() { at += 1 }
       wishes.insert(at, Wish { kiosk, slot: 0 })
     }
@@ -99,7 +98,7 @@ pub fn Plan.edited(self, town: Town, change: Edit) -> Plan {
     :next_kiosk => wishes[at].kiosk = (wishes[at].kiosk + 1) % town.kiosks.size
     :swap_back | :swap_forward => {
       other = if change is :swap_back { at - 1 } else { at + 1 }
-      if not 0 <= other < wishes.size { fail Refusal.nothing_to_swap }
+      if not 0 <= other < wishes.size { fail EditRefusal.nothing_to_swap }
       (wishes[at].kiosk, wishes[other].kiosk) = (wishes[other].kiosk, wishes[at].kiosk)
       at = other
     }
@@ -137,7 +136,7 @@ fn pull_earlier(town: Town, edit wishes: [Wish]) {
     wishes[at - 1].slot = min(wishes[at - 1].slot, wishes[at].slot - walk - 1)
   }
 
-  if wishes[0].slot < town.earliest_slot(none, wishes[0].kiosk) { fail Refusal.before_opening }
+  if wishes[0].slot < town.earliest_slot(none, wishes[0].kiosk) { fail EditRefusal.before_opening }
 }
 
 // Gives each visit the slot that it asks for, or the first one after it that the runner can make.
@@ -166,7 +165,7 @@ fn schedule(town: Town, wishes: [Wish]) -> List<Visit> {
     }
 
     reached = max(slot, town.earliest_slot(order.last(), kiosk))
-    order.push(Visit { kiosk, slot: Slot.of(reached) else fail Refusal.after_closing })
+    order.push(Visit { kiosk, slot: Slot.of(reached) else fail EditRefusal.after_closing })
   }
 
   order

@@ -75,7 +75,7 @@ pub fn show(edit game: Game) {
   } else if ui.is_pressed(:char('b')) {
     game.recall_best()
   } else if ui.is_pressed(:enter) {
-    game.start_day()
+    game.start_playback()
   } else if ui.is_pressed(:char('h')) {
     game.ask_for_hint()
   }
@@ -101,7 +101,7 @@ fn advice(game: Game) {
     style: styles.muted,
   )
   if game.refusal is some(reason) {
-    ui.label(" {reason.message}", style: styles.turned_away)
+    ui.label(" {reason.message()}", style: styles.turned_away)
   } else if game.hints().last() is some(hint) {
     count = "{game.hints().size} of {game.puzzle.solution.size}"
     ui.label(

@@ -46,8 +46,10 @@ pub fn show(edit game: Game, playback: Playback) {
     ])
   }
 
-  next = after_input(playback, game.last_run)
-  if next != playback { game.set_playback(next) }
+  match after_input(playback, game.last_run) {
+    some(next) => if next != playback { game.move_playback(next) }
+    none => game.leave_playback()
+  }
 }
 
 // Returns none if the player goes back to planning.
