@@ -66,10 +66,15 @@ fn navigate(edit app: App) {
   claim if (old app).has_own_puzzles() { app.has_own_puzzles() }
   claim app.keeps_progress_of(old app)
 
-  if ui.is_pressed(:char('n')) { app.next_day() }
-  if ui.is_pressed(:char('p')) { app.previous_day() }
-  if ui.is_pressed(:char('w')) { app.select_day(app.number) }
-  if ui.is_pressed(:char('?')) { app.open_help() }
+  if ui.is_pressed(:char('n')) {
+    app.next_day()
+  } else if ui.is_pressed(:char('p')) {
+    app.previous_day()
+  } else if ui.is_pressed(:char('w')) {
+    app.select_day(app.number)
+  } else if ui.is_pressed(:char('?')) {
+    app.open_help()
+  }
 }
 
 // Every screen begins with the game's name, or with a warning in its place.
