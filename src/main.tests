@@ -1,5 +1,9 @@
 // The command line, and taking over the terminal and giving it back.
+import ./testing/typing { amina, and_baraka_1500 }
+
 with main
+
+const readme: Str = embed "../README.md"
 
 test "q quits, and the terminal is put back" {
   // If the q were lost, the program would rightly keep running.
@@ -47,4 +51,14 @@ test "--save and --no-save can't both be given" {
   run_as_written()
   Env.arguments = ["--save", "mine", "--no-save"]
   expect main() == 2 and Log.lines.any(line => line.contains("--no-save")) and Fs.files.is_empty()
+}
+
+test "the README's example ends on the screen that it shows" {
+  run_as_written()
+  Env.arguments = ["--no-save"]
+  Stdin.after(1s, "\r{amina}{and_baraka_1500}\r")
+  Stdin.after(1m, "q")
+  expect main() == 0
+  shown = last_screen().lines().map(line => Text("    {line}".trim_end()))
+  expect shown.size == 24 and readme.contains(shown.join("\n"))
 }
