@@ -1,8 +1,8 @@
 // Which files a game can start with, and that it keeps other games out.
 import sim
-import server/scenarios { read_file, start_command, write_file }
+import server/scenarios { read_file, write_file }
 import ./testing/machine { change_disk, file, file_open_on, file_with_visit, on_machine }
-import ./testing/running { start }
+import ./testing/running { launch, start }
 import ./testing/screens { has_all, help_text }
 import ./testing/typing { right }
 
@@ -10,7 +10,7 @@ with scenarios
 
 // The game exits with 1, after one line that has these words.
 fn expect_refusal(arguments: Str, words: [Str]) {
-  game = start_command(arguments, has_terminal: true)
+  game = launch(arguments).process
   expect game.wait_for_exit(1s) == 1
   said = game.terminal_output()
   expect said.lines().size == 1 and has_all(said, words)
@@ -60,16 +60,16 @@ test "a second game can't use the first one's file, under any name" {
 test "of games that start together, just one gets the file" {
   on_machine(() => {
     games = simulate(only: [], () => {
-      started = List.filled_by(3, at => start_command("--day {7 * at + 1}", has_terminal: true))
+      started = List.filled_by(3, at => launch("--day {7 * at + 1}"))
       scenarios.wait(1m)
       started
     })
 
-    expect games.count(game => game.exit_code() == 1) == 2
-    winner = games.find_where(game => game.exit_code() is none) else panic("none is running")
+    expect games.count(game => game.process.exit_code() == 1) == 2
+    winner =
+      games.find_where(game => game.process.exit_code() is none) else panic("none is running")
     expect read_file(file) == file_open_on(7 * winner + 1)
-    games[winner].type_text("q")
-    expect games[winner].wait_for_exit(1s) == 0
+    games[winner].quit()
   })
 }
 

@@ -7,10 +7,15 @@ import ./typing { ctrl_c, escape, tuesday_order }
 // `pane` is a terminal emulator, which has been sent the first `bytes_shown` of the game's output.
 pub type RunningGame { pub readonly process: HostProcess, pane: tui.Pane, bytes_shown: Size = 0 }
 
+// Returns at once, since the game may refuse to start.
+pub fn launch(arguments: Str) -> RunningGame {
+  process = start_command(arguments, has_terminal: true)
+  RunningGame { process, pane: tui.Pane.new(80, 24, 0) }
+}
+
 // Returns once the first screen is showing.
 pub fn start(arguments: Str = "") -> RunningGame {
-  process = start_command(arguments, has_terminal: true)
-  var game = RunningGame { process, pane: tui.Pane.new(80, 24, 0) }
+  var game = launch(arguments)
   expect becomes_true(1s, () => game.screen().contains("q quit"))
   game
 }
